@@ -61,7 +61,8 @@ pub fn Game.allows(self, move: Move) -> Bool {
 }
 
 pub fn Game.moves(self) -> List<Move> {
-  claim every move in result { @allows(move) }
+  claim every move: Move { result.has(move) == @allows(move) }
+  claim result.is_empty() == (@turn is none)
 
   player = @turn else return []
   var moves = List<Move>()
@@ -69,6 +70,10 @@ pub fn Game.moves(self) -> List<Move> {
     for story in 0..story_count {
       if @allows(Move { card, story }) { moves.push(Move { card, story }) }
     }
+  }
+
+  prove every card, held in @hands.of(player) {
+    every story, hanging in @stories { hanging.takes(held) == moves.has(Move { card, story }) }
   }
 
   moves
