@@ -1,0 +1,51 @@
+// Shuffling and dealing. The same seed always gives the same deal.
+import random { Rng }
+import ./card { Card }
+import ./game { Game, Hands, story_count }
+import ./phrases { Hero }
+import ./tactics { Mood, best_move, can_force_win }
+
+const shortest_thread = 11
+pub const longest_thread = 18
+
+const beginnings_each = 2
+const middles_each = 4
+const endings_each = 4
+
+// Many shuffles are lost from the start, or so cagey that hardly a story lands. Anansi is too good
+// a host to deal those, so he shuffles again.
+pub fn deal(seed: u32) -> Game {
+  var rng = random.new(seed)
+  loop {
+    game = shuffle(edit rng)
+    if is_lively(game) and can_force_win(game) { return game }
+  }
+}
+
+// Whether two crafty players would land most of the stories.
+fn is_lively(take game: Game) -> Bool {
+  while best_move(game, Mood.crafty.foresight) is some(move) { game.play(move) }
+  game.score(:you) + game.score(:anansi) >= 2
+}
+
+fn shuffle(edit rng: Rng) -> Game {
+  var beginnings = List<Card>()
+  for hero in rng.sample(Hero.all, 2 * beginnings_each) {
+    beginnings.append(rng.sample(phrases.beginnings(hero), 1))
+  }
+
+  var hands = Hands { yours: [], his: [] }
+  share(beginnings, edit hands)
+  share(rng.sample(phrases.middles, 2 * middles_each), edit hands)
+  share(rng.sample(phrases.endings, 2 * endings_each), edit hands)
+
+  lengths = List.filled_by(longest_thread - shortest_thread + 1, i => shortest_thread + i)
+  Game(rng.sample(lengths, story_count), hands)
+}
+
+// Gives each player half of the cards, with the shortest first.
+fn share(cards: [Card], edit hands: Hands) {
+  half = cards.size / 2
+  hands.yours.append(cards[..half].sorted_by(card => card.drop()))
+  hands.his.append(cards[half..].sorted_by(card => card.drop()))
+}
