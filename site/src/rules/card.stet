@@ -25,6 +25,18 @@ pub fn Card.drop(self) -> Int {
   @words.size
 }
 
+// The words as they stand in a tale. Something always follows a middle, so it gets a comma.
+pub fn Card.punctuated(self) -> List<Text> {
+  var words: List<Text> = @words.map(word => "{word}")
+  words[words.size - 1].add(match @part {
+    :beginning => ""
+    :middle => ","
+    :ending => "."
+  })
+
+  words
+}
+
 expect Card(:beginning, "A tortoise").drop() == 2
 expect Card(:middle, "borrowed the moon without asking").drop() == 5
 expect Card(:middle, "sneezed twice").phrase() == "sneezed twice"

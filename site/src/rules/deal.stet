@@ -5,8 +5,8 @@ import ./game { Game, Hands, story_count }
 import ./phrases { Hero }
 import ./tactics { Mood, best_move, can_force_win }
 
-const shortest_thread = 11
-pub const longest_thread = 18
+const shortest_thread = 13
+const longest_thread = 18
 
 const beginnings_each = 2
 const middles_each = 4

@@ -8,7 +8,7 @@ test "each player gets two beginnings, four middles and four endings, and no car
   }
 
   expect Set.of((game.hands.yours + game.hands.his).map(card => card.phrase())).size == 20
-  expect game.stories.all(story => 11 <= story.length <= 18 and story.cards.is_empty())
+  expect game.stories.all(story => 13 <= story.length <= 18 and story.cards.is_empty())
   expect game.turn == :you
 }
 

@@ -78,21 +78,10 @@ pub fn Story.words(self) -> List<Text> {
   for i, card in @cards {
     invariant words.size == @cards[..i].sum(told => told.words.size)
 
-    words.append(punctuated(card))
+    words.append(card.punctuated())
   }
 
   words
 }
 
 pub fn Story.tale(self) -> Text { @words().join(" ") }
-
-fn punctuated(card: Card) -> List<Text> {
-  var words: List<Text> = card.words.map(word => "{word}")
-  words[words.size - 1].add(match card.part {
-    :beginning => ""
-    :middle => ","
-    :ending => "."
-  })
-
-  words
-}

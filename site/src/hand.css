@@ -1,0 +1,85 @@
+.hand { outline: none; font-size: clamp(12px, var(--knot) * .56, 19px) }
+
+header {
+  display: flex;
+  align-items: baseline;
+  justify-content: space-between;
+  gap: .5em;
+  margin-bottom: .7em;
+  padding: .3em .7em;
+  border: 2px solid var(--player);
+  border-radius: var(--hand-cut);
+  background: var(--sheet);
+  color: var(--player);
+  white-space: nowrap;
+  transition: background .3s, color .3s;
+}
+
+header.active { background: var(--player); color: #fff }
+h2 { margin: 0; font: bold 1.15em/1.4 var(--font-heading); color: inherit }
+.score { margin: 0; font-weight: bold }
+
+ul {
+  display: grid;
+  grid-template-columns: repeat(2, minmax(0, 1fr));
+  grid-auto-rows: minmax(calc(var(--knot) * 3.15), auto);
+  gap: .5em;
+  margin: 0;
+  padding: 0;
+  list-style: none;
+}
+
+li { display: grid; margin: 0; --tilt: -.8deg }
+.beginning + :not(.beginning), .middle + .ending { grid-column: 1 }
+li:nth-child(3n) { --tilt: 1deg }
+li:nth-child(3n + 2) { --tilt: .3deg }
+
+.phrase-card {
+  display: grid;
+  grid-template: auto 1fr / auto 1fr;
+  align-items: center;
+  gap: 0 .35em;
+  padding: .25em .45em .3em;
+  border: 2px solid var(--crayon);
+  border-radius: var(--hand-cut);
+  background: repeating-linear-gradient(140deg, transparent 0 5px, #fff7 5px 8px) var(--wash);
+  box-shadow: 1px 3px 0 #33231f30;
+  color: var(--ink);
+  font-size: inherit;
+  text-align: left;
+  white-space: normal;
+  user-select: none;
+  rotate: var(--tilt);
+  transition: scale .15s, rotate .15s, box-shadow .15s, background-color .3s;
+}
+
+.drop {
+  width: 1.35em;
+  border-radius: 50% 45% 52% 46%;
+  background: var(--crayon);
+  color: #fff;
+  font: bold 1em/1.35 var(--font-sans);
+  text-align: center;
+}
+
+.part { color: var(--crayon); font: bold .82em/1 var(--font-sans) }
+.phrase { grid-column: span 2; font: 1em/1.14 var(--font-heading) }
+
+button { cursor: pointer }
+button[aria-disabled="true"] { cursor: default; opacity: 1 }
+button[aria-disabled="false"]:hover { rotate: 0deg; scale: 1.03 }
+
+/* A card that fits nowhere yet stays readable, since you need it for counting ahead. */
+.phrase-card.idle {
+  border: 2px dashed color-mix(in srgb, var(--crayon) 50%, var(--paper));
+  background: var(--paper);
+  box-shadow: none;
+  color: var(--soft-ink);
+}
+
+.hand .phrase-card[aria-pressed="true"] {
+  z-index: 1;
+  box-shadow: 0 0 0 4px var(--gold), 3px 9px 10px #33231f50;
+  rotate: -2.5deg;
+  scale: 1.07;
+}

@@ -1,0 +1,47 @@
+// A player's cards, which lie face up.
+import ./play
+import ./rules/card { Card }
+import ./rules/story { Player }
+
+pub view Hand(player: Player) {
+  live cards = play.game.hands.of(player)
+  live title = if player == :you { "Your hand" } else { "Anansi's hand" }
+
+  <section class="hand {player.name}" aria-label={@title} tabindex="-1">
+    <header class.active={play.game.turn == player}>
+      <h2>{@title}</h2>
+      <p class="score">"{play.game.score(player).with_noun("story", "stories")} kept"</p>
+    </header>
+    <ul>
+      for place, card in @cards key card.phrase() {
+        <li class={card.part.name}>
+          if player == :you {
+            <YourCard card={card} place={place}/>
+          } else {
+            <div class="phrase-card"><Face card={card}/></div>
+          }
+        </li>
+      }
+    </ul>
+  </section>
+}
+
+view YourCard(card: Card, place: Size) {
+  <button
+    class="plain phrase-card"
+    class.idle={not play.game.stories.any(story => story.takes(card))}
+    aria-label={card.phrase()}
+    aria-description="{card.part.name}, {card.drop().with_noun("word", "words")}"
+    aria-pressed={play.held == place}
+    aria-disabled={not play.is_your_move}
+    on.click={play.pick(place)}
+  >
+    <Face card={card}/>
+  </button>
+}
+
+view Face(card: Card) {
+  <span class="drop">"{card.drop()}"</span>
+  <span class="part">{card.part.name}</span>
+  <span class="phrase">{card.phrase()}</span>
+}

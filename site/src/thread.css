@@ -1,0 +1,82 @@
+.thread {
+  --basket: calc(var(--knot) * 3.2);
+  --cord: max(var(--basket) / 2, 50% - var(--knot) * 1.7);
+  position: relative;
+  font-size: clamp(11.5px, var(--knot) * .6, 21px);
+}
+
+.cord {
+  position: absolute;
+  bottom: 0;
+  left: var(--cord);
+  height: calc(var(--length) * var(--knot));
+}
+
+.cord::before {
+  content: "";
+  position: absolute;
+  inset: calc(var(--knot) * -2.6) auto 0 -1.5px;
+  width: 3px;
+  background: repeating-linear-gradient(150deg, var(--twine) 0 3px, #c89b68 3px 5px);
+}
+
+.cloud {
+  position: absolute;
+  bottom: calc(100% + var(--knot) * 1.9);
+  width: calc(var(--knot) * 5.6);
+  max-width: none;
+  translate: -50%;
+}
+
+/* Each row is one knot tall, with its knot at the middle. */
+.knots, .words { position: absolute; top: calc(var(--knot) / 2); margin: 0; padding: 0 }
+.knot, .word { display: block; height: var(--knot); margin: 0; line-height: var(--knot) }
+.knot { position: relative }
+
+.knot::before {
+  content: "";
+  position: absolute;
+  top: 50%;
+  width: .72em;
+  height: .56em;
+  border-radius: 55% 45% 60% 40%;
+  background: var(--twine);
+  translate: -50% -50%;
+  rotate: -25deg;
+}
+
+.height { position: absolute; right: .9em; color: var(--soft-ink); font-size: max(10px, .75em) }
+
+.words { left: calc(var(--basket) / 2); font-family: var(--font-heading) }
+
+/* A word sits on its knot as on a ruled line, so the last one stands on the ground. */
+.word { color: var(--crayon); translate: 0 -.45em; text-shadow: 0 0 3px var(--paper), 0 0 5px var(--paper) }
+.word.faint { opacity: .6; font-style: italic }
+
+.basket {
+  position: absolute;
+  bottom: 0;
+  width: var(--basket);
+  translate: -50% calc(var(--height) * var(--knot) * -1);
+  transition: translate .28s cubic-bezier(.4, 0, .5, 1);
+}
+
+.tally {
+  position: absolute;
+  top: calc(100% + 12px);
+  left: max(var(--cord), 4.4em);
+  margin: 0;
+  padding: 0 .6em;
+  border: 2px solid var(--twine);
+  border-radius: var(--hand-cut);
+  background: var(--sheet);
+  font-weight: bold;
+  line-height: 26px;
+  white-space: nowrap;
+  translate: -50%;
+}
+
+.cover { position: absolute; inset: 0 2px -48px; width: auto; height: auto; border-radius: 18px; background: none }
+.inviting .cover { border: 3px dashed #d99a1b; cursor: pointer }
+.inviting .cover:hover { border-style: solid; background: #f7c23c1c }
+.inviting .tally { background: var(--gold) }

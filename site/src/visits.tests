@@ -1,0 +1,23 @@
+// Steps that the page tests share. They play deal 2, whose threads have 13, 17 and 15 knots.
+import test_tabs { BrowserTab, css, open_tab, wait }
+
+pub fn open_game() -> BrowserTab { open_tab("/?deal=2") }
+
+pub fn put(tab: BrowserTab, phrase: Str, story: Str) {
+  tab.click(phrase)
+  tab.click("{story} story")
+}
+
+// Plays a card, and waits for whatever Anansi does next.
+pub fn take_turn(tab: BrowserTab, phrase: Str, story: Str) {
+  put(tab, phrase, story)
+  wait(30s)
+}
+
+pub fn tallies(tab: BrowserTab) -> List<Text> { tab.texts(css(".tally")) }
+
+pub fn scores(tab: BrowserTab) -> List<Text> { tab.texts(css(".score")) }
+
+pub fn told(tab: BrowserTab, thread: Int) -> Text {
+  tab.texts(css("#thread-{thread} .told")).join(" ")
+}
