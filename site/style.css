@@ -28,8 +28,22 @@ body { background: none; color: var(--ink) }
 .middle { --crayon: #1c5ca3; --wash: #e2eefb }
 .ending { --crayon: #b0263c; --wash: #fde3da }
 
-.you { --player: var(--you) }
-.anansi { --player: var(--anansi) }
+/* The players' flags differ in shape as well as in color: a star for you, and a diamond for him. */
+.you {
+  --player: var(--you);
+  --flag: polygon(50% 0, 65% 32%, 100% 38%, 75% 62%, 81% 98%, 50% 81%, 19% 98%, 25% 62%, 0 38%, 35% 32%);
+}
+
+.anansi { --player: var(--anansi); --flag: polygon(50% 0, 92% 50%, 50% 100%, 8% 50%) }
+
+.flag {
+  display: inline-block;
+  flex: none;
+  width: 1.1em;
+  height: 1.1em;
+  background: var(--player);
+  clip-path: var(--flag);
+}
 
 @media (prefers-reduced-motion: reduce) {
   *, ::before, ::after { animation: none !important; transition: none !important }

@@ -36,3 +36,23 @@ test "you and Anansi build a story together" {
   tab.click("panicked")
   expect tallies(tab) == ["13 knots to go", "17 knots to go", "9 − 1 = 8"]
 }
+
+test "flags mark the knots that each player's endings land from" {
+  tab = open_game()
+  for height in 1..13 {
+    expect tab.count(css("#thread-0 .flag.you[data-height='{height}']"))
+      == [3, 5, 6, 7].count(it => it == height)
+    expect tab.count(css("#thread-0 .flag.anansi[data-height='{height}']"))
+      == [4, 5, 6].count(it => it == height)
+  }
+}
+
+test "the hero rides in a basket, which hangs at the story's knot" {
+  tab = open_game()
+  expect tab.count(css(".hero")) == 0
+  take_turn(tab, "Auntie Python", "Right")
+  expect tab.attribute(css("#thread-2 .hero"), "data-hero") == "python"
+  basket = tab.bounding_box(css("#thread-2 .basket"))
+  sixth_knot = tab.bounding_box(css("#thread-2 .knot:nth-child(6)"))
+  expect (basket.y + basket.height - (sixth_knot.y + sixth_knot.height / 2.0)).abs() < 2.0
+}

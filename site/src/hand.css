@@ -62,7 +62,7 @@ li:nth-child(3n + 2) { --tilt: .3deg }
   text-align: center;
 }
 
-.part { color: var(--crayon); font: bold .82em/1 var(--font-sans) }
+.part { display: flex; align-items: center; justify-content: space-between; color: var(--crayon); font: bold .82em/1 var(--font-sans) }
 .phrase { grid-column: span 2; font: 1em/1.14 var(--font-heading) }
 
 button { cursor: pointer }

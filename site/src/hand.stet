@@ -42,6 +42,9 @@ view YourCard(card: Card, place: Size) {
 
 view Face(card: Card) {
   <span class="drop">"{card.drop()}"</span>
-  <span class="part">{card.part.name}</span>
+  <span class="part">
+    {card.part.name}
+    if card.part == :ending { <i class="flag"></i> }
+  </span>
   <span class="phrase">{card.phrase()}</span>
 }

@@ -47,6 +47,8 @@
 
 .height { position: absolute; right: .9em; color: var(--soft-ink); font-size: max(10px, .75em) }
 
+.flags { position: absolute; left: .65em; display: flex; align-items: center; height: 100% }
+
 .words { left: calc(var(--basket) / 2); font-family: var(--font-heading) }
 
 /* A word sits on its knot as on a ruled line, so the last one stands on the ground. */
@@ -60,6 +62,20 @@
   translate: -50% calc(var(--height) * var(--knot) * -1);
   transition: translate .28s cubic-bezier(.4, 0, .5, 1);
 }
+
+.rider {
+  display: block;
+  width: 100%;
+  overflow: visible;
+  transform-origin: 50% 15%;
+  animation: sway 2.6s ease-in-out infinite alternate;
+}
+
+.thread:nth-child(2) .rider { animation-duration: 3.1s }
+.thread:nth-child(3) .rider { animation-duration: 2.2s }
+.kept .rider { animation-name: none }
+
+@keyframes sway { from { rotate: -3deg } to { rotate: 3deg } }
 
 .tally {
   position: absolute;
@@ -75,6 +91,8 @@
   white-space: nowrap;
   translate: -50%;
 }
+
+.kept .tally { border-color: var(--player); background: var(--player); color: #fff }
 
 .cover { position: absolute; inset: 0 2px -48px; width: auto; height: auto; border-radius: 18px; background: none }
 .inviting .cover { border: 3px dashed #d99a1b; cursor: pointer }

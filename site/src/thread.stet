@@ -1,7 +1,9 @@
 // A story on its thread. Each word is written beside the knot that it lowered the story to.
+import ./art/heroes { Basket }
 import ./art/scenery { Cloud }
 import ./play
-import ./rules/card { Card, Part }
+import ./rules/card { Card }
+import ./rules/phrases { hero_of }
 import ./rules/story { Player, Story }
 
 const names = ["Left story", "Center story", "Right story"]
@@ -14,12 +16,19 @@ pub view Thread(place: Size) {
     none
   }
 
-  <section class="thread" id="thread-{place}" class.inviting={@fitting_card is not none}>
+  <section
+    class="thread"
+    class.kept={@story.keeper is not none}
+    class.you={@story.keeper == :you}
+    class.anansi={@story.keeper == :anansi}
+    id="thread-{place}"
+    class.inviting={@fitting_card is not none}
+  >
     <div class="cord" style.--length={@story.length} style.--height={@story.height}>
       <Cloud class="cloud"/>
       <Knots story={@story}/>
       <Words story={@story} coming={@fitting_card}/>
-      <div class="basket"></div>
+      <div class="basket"><Basket class="rider" rider={hero_of(@story.cards)}/></div>
     </div>
     <p class="tally" id="tally-{place}">{tally(@story, @fitting_card)}</p>
     <button
@@ -48,10 +57,24 @@ view Knots(story: Story) {
   <ol class="knots" aria-hidden="true">
     for height in reverse 0..story.length {
       <li class="knot" class.passed={height >= story.height}>
-        if 0 < height < story.height { <span class="height">"{height}"</span> }
+        if 0 < height < story.height {
+          <span class="height">"{height}"</span>
+          <Flags height={height}/>
+        }
       </li>
     }
   </ol>
+}
+
+// A flag for each player who holds an ending that would land from this height.
+view Flags(height: Int) {
+  <span class="flags">
+    for player in Player.all {
+      if play.game.has_ending(player, height) {
+        <i class="flag {player.name}" data-height="{height}"></i>
+      }
+    }
+  </span>
 }
 
 // The words so far, and then faintly those of a card that may come next.

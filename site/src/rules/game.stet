@@ -114,6 +114,11 @@ pub fn Game.after(self, move: Move) -> Game {
   next
 }
 
+// Whether a player holds an ending that would land a story from this height.
+pub fn Game.has_ending(self, player: Player, height: Int) -> Bool {
+  @hands.of(player).any(card => card.part == :ending and card.drop() == height)
+}
+
 pub fn Game.score(self, player: Player) -> Int { @stories.count(story => story.keeper == player) }
 
 // Whoever has kept the most stories, or none for a tie. Unfinished stories count for nobody.

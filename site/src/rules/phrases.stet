@@ -25,7 +25,7 @@ table introductions(hero: Hero) -> List<Text> {
   :python    => ["Auntie Python", "A badly tangled python", "A python with cold feet"]
   :hornet    => ["Hornet", "An apologetic hornet", "One extremely important hornet"]
   :goat      => ["Somebody's goat", "The chief's goat", "A goat of no fixed address"]
-  :crocodile => ["Professor Crocodile", "A vegetarian crocodile", "A crocodile with one tooth"]
+  :crocodile => ["Professor Crocodile", "A vegetarian crocodile", "A crocodile with lovely manners"]
   :yam       => ["A yam", "An ambitious yam", "The world's most handsome yam"]
   :chicken   => ["Grandmother Chicken", "A suspicious chicken", "A chicken in disguise"]
   :elephant  => ["Elephant", "A forgetful elephant", "A very small elephant"]
@@ -108,7 +108,8 @@ pub fn beginnings(hero: Hero) -> List<Card> {
   introductions(hero).map(phrase => Card(:beginning, phrase))
 }
 
-// Who a beginning is about.
-pub fn hero_of(card: Card) -> Hero? {
+// Who a story is about, once it has begun.
+pub fn hero_of(cards: [Card]) -> Hero? {
+  card = try cards.first()
   Hero.all.first_where(hero => card.words.any(word => word.lower_ascii() == hero.name))
 }

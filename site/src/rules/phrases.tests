@@ -13,7 +13,7 @@ test "a beginning starts the sentence, and names its own hero" {
   for hero in Hero.all {
     for card in beginnings(hero) {
       expect card.words[0][0] is 'A'..='Z' and not card.words.has("and")
-      expect hero_of(card) == hero
+      expect hero_of([card]) == hero
     }
   }
 }
