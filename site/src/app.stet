@@ -2,6 +2,7 @@ import ./art/crayon { CrayonFilters }
 import ./art/lettering { Lettering }
 import ./art/scenery { Ground, Sky }
 import ./hand { Hand }
+import ./host { Host }
 import ./rules/game { story_count }
 import ./thread { Thread }
 
@@ -15,6 +16,7 @@ view Page() {
         <Lettering class="name" text="ANANSI"/>
         <Lettering class="motto" text="COUNTS EVERY WORD"/>
       </h1>
+      <Host/>
       <div class="yours"><Hand player={:you}/></div>
       <div class="threads">
         for place in 0..story_count { <Thread place={place}/> }

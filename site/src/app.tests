@@ -1,5 +1,5 @@
-import test_tabs { css }
-import ./visits { open_game, take_turn, tallies, told }
+import test_tabs { css, wait }
+import ./visits { open_game, put, take_turn, tallies, told }
 
 with test_tabs
 
@@ -55,4 +55,29 @@ test "the hero rides in a basket, which hangs at the story's knot" {
   basket = tab.bounding_box(css("#thread-2 .basket"))
   sixth_knot = tab.bounding_box(css("#thread-2 .knot:nth-child(6)"))
   expect (basket.y + basket.height - (sixth_knot.y + sixth_knot.height / 2.0)).abs() < 2.0
+}
+
+test "Anansi lifts a leg for each word, as the story passes each knot" {
+  tab = open_game()
+  put(tab, "An impatient tortoise", "Left")
+  wait(700ms)
+  expect tab.texts(css(".leg.lifted")) == ["1", "2"] and tab.is_visible("One, two…")
+  expect told(tab, 0) == "An impatient"
+  wait(320ms)
+  expect tab.texts(css(".leg.lifted")) == ["1", "2", "3"]
+  wait(1s)
+  expect tab.count(css(".leg.lifted")) == 0 and tallies(tab)[0] == "10 knots to go"
+}
+
+test "hasty clicks don't play a card twice or out of turn" {
+  tab = open_game()
+  tab.click("Auntie Python")
+  tab.double_click("Right story")
+  tab.click("Left story")
+  wait(2s)
+  put(tab, "An impatient tortoise", "Center")
+  wait(30s)
+
+  // The card that was picked up during his turn is still in the air.
+  expect tallies(tab) == ["13 − 3 = 10", "17 − 3 = 14", "9 knots to go"]
 }

@@ -77,7 +77,7 @@ button[aria-disabled="false"]:hover { rotate: 0deg; scale: 1.03 }
   color: var(--soft-ink);
 }
 
-.hand .phrase-card[aria-pressed="true"] {
+.hand .phrase-card[aria-pressed="true"], .playing .phrase-card {
   z-index: 1;
   box-shadow: 0 0 0 4px var(--gold), 3px 9px 10px #33231f50;
   rotate: -2.5deg;

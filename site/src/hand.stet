@@ -14,7 +14,7 @@ pub view Hand(player: Player) {
     </header>
     <ul>
       for place, card in @cards key card.phrase() {
-        <li class={card.part.name}>
+        <li class={card.part.name} class.playing={play.count?.card == card}>
           if player == :you {
             <YourCard card={card} place={place}/>
           } else {
@@ -29,11 +29,11 @@ pub view Hand(player: Player) {
 view YourCard(card: Card, place: Size) {
   <button
     class="plain phrase-card"
-    class.idle={not play.game.stories.any(story => story.takes(card))}
+    class.idle={not play.game.has_room_for(card)}
     aria-label={card.phrase()}
     aria-description="{card.part.name}, {card.drop().with_noun("word", "words")}"
     aria-pressed={play.held == place}
-    aria-disabled={not play.is_your_move}
+    aria-disabled={not play.can_pick}
     on.click={play.pick(place)}
   >
     <Face card={card}/>

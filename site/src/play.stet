@@ -3,31 +3,69 @@ import router
 import ./rules/card { Card }
 import ./rules/deal { deal }
 import ./rules/game { Game, Move }
+import ./rules/story { Player }
 import ./rules/tactics { Mood, best_move }
 
 const deal_count = 100_000
+const word_time = 320ms
+const pondering_time = 1500ms
+
+// A card that's being played, and how many of its words Anansi has counted so far.
+pub data Count { player: Player, move: Move, card: Card, counted: Size }
+
+pub type Phase = choosing | counting(Count) | pondering | over
 
 pub var game: Game = deal(asked_deal() else u32(Random.below(deal_count)))
+
+pub var phase = Phase.choosing
 
 // The place in your hand of the card that you've picked up.
 pub var held: Size? = none
 
-pub live is_your_move = @game.turn == :you
+pub live count: Count? = if @phase is :counting(count) { count } else { none }
+
+// You may pick up your next card while Anansi is playing his.
+pub live can_pick = @game.turn is not none and @count?.player != :you
 pub live held_card: Card? = @held.map(place => @game.hands.yours[place])
 
 fn asked_deal() -> u32? { u32.of(try (try router.query("deal")).to_int()) }
 
 pub fn pick(place: Size) {
-  if not @is_your_move { return }
+  if not @can_pick { return }
   @held = if @held == place { none } else { place }
 }
 
 pub fn add_to(story: Size) {
   card = @held else return
-  if not @game.allows(Move { card, story }) { return }
+  if @phase != :choosing or not @game.allows(Move { card, story }) { return }
   @held = none
-  @game.play(Move { card, story })
-  while @game.turn == :anansi and best_move(@game, Mood.crafty.foresight) is some(move) {
-    @game.play(move)
+  play_on(Move { card, story })
+}
+
+// Plays out your move and then Anansi's, until there's something for you to do.
+action play_on(yours: Move) {
+  restart if running
+
+  await count_out(:you, yours)
+  while @game.turn == :anansi {
+    @phase = :pondering
+    await sleep(pondering_time)
+    his = best_move(@game, Mood.crafty.foresight) else panic("whoever has the turn has a move")
+    await count_out(:anansi, his)
   }
+
+  @phase = if @game.turn is none { :over } else { :choosing }
+}
+
+// The game itself only changes once the last word is counted, so a count can be dropped at any
+// time.
+fn count_out(player: Player, move: Move) {
+  card = copy @game.hands.of(player)[move.card]
+  for counted in 0..=card.drop() {
+    @phase = :counting(Count { player, move, card, counted })
+    await sleep(word_time)
+  }
+
+  await sleep(word_time)
+  @game.play(move)
 }

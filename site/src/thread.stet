@@ -1,7 +1,7 @@
 // A story on its thread. Each word is written beside the knot that it lowered the story to.
 import ./art/heroes { Basket }
 import ./art/scenery { Cloud }
-import ./play
+import ./play { Count }
 import ./rules/card { Card }
 import ./rules/phrases { hero_of }
 import ./rules/story { Player, Story }
@@ -10,11 +10,10 @@ const names = ["Left story", "Center story", "Right story"]
 
 pub view Thread(place: Size) {
   live story = play.game.stories[place]
-  live fitting_card: Card? = if play.held_card is some(card) and @story.takes(card) {
-    card
-  } else {
-    none
-  }
+  live count: Count? = if play.count?.move.story == place { play.count } else { none }
+  live counted = @count?.counted else 0
+  live offer = offered_card(@story)
+  live coming: Card? = if @count is some(count) { count.card } else { @offer }
 
   <section
     class="thread"
@@ -22,15 +21,15 @@ pub view Thread(place: Size) {
     class.you={@story.keeper == :you}
     class.anansi={@story.keeper == :anansi}
     id="thread-{place}"
-    class.inviting={@fitting_card is not none}
+    class.inviting={@offer is not none}
   >
-    <div class="cord" style.--length={@story.length} style.--height={@story.height}>
+    <div class="cord" style.--length={@story.length} style.--height={@story.height - @counted}>
       <Cloud class="cloud"/>
-      <Knots story={@story}/>
-      <Words story={@story} coming={@fitting_card}/>
+      <Knots length={@story.length} reached={@story.height - @counted}/>
+      <Words story={@story} coming={@coming} counted={@counted}/>
       <div class="basket"><Basket class="rider" rider={hero_of(@story.cards)}/></div>
     </div>
-    <p class="tally" id="tally-{place}">{tally(@story, @fitting_card)}</p>
+    <p class="tally" id="tally-{place}">{tally(@story, @coming)}</p>
     <button
       class="plain cover"
       aria-label={names[place]}
@@ -38,6 +37,12 @@ pub view Thread(place: Size) {
       on.click={play.add_to(place)}
     ></button>
   </section>
+}
+
+// The card that you're holding, if you could add it to this story now.
+fn offered_card(story: Story) -> Card? {
+  card = try play.held_card
+  if play.phase == :choosing and story.takes(card) { card } else { none }
 }
 
 fn tally(story: Story, coming: Card?) -> Text {
@@ -53,11 +58,11 @@ fn tally(story: Story, coming: Card?) -> Text {
 }
 
 // The knots from the top down, each numbered with its height.
-view Knots(story: Story) {
+view Knots(length: Int, reached: Int) {
   <ol class="knots" aria-hidden="true">
-    for height in reverse 0..story.length {
-      <li class="knot" class.passed={height >= story.height}>
-        if 0 < height < story.height {
+    for height in reverse 0..length {
+      <li class="knot" class.passed={height >= reached}>
+        if 0 < height < reached {
           <span class="height">"{height}"</span>
           <Flags height={height}/>
         }
@@ -78,7 +83,7 @@ view Flags(height: Int) {
 }
 
 // The words so far, and then faintly those of a card that may come next.
-view Words(story: Story, coming: Card?) {
+view Words(story: Story, coming: Card?, counted: Int) {
   <p class="words">
     for i, card in story.cards key i {
       for j, word in card.punctuated() key j {
@@ -87,7 +92,9 @@ view Words(story: Story, coming: Card?) {
     }
     if coming is some(card) {
       for j, word in card.punctuated() key j {
-        <span class="word faint {card.part.name}">"{word} "</span>
+        <span class="word {card.part.name}" class.told={j < counted} class.faint={j >= counted}>
+          "{word} "
+        </span>
       }
     }
   </p>

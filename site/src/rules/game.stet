@@ -114,6 +114,8 @@ pub fn Game.after(self, move: Move) -> Game {
   next
 }
 
+pub fn Game.has_room_for(self, card: Card) -> Bool { @stories.any(story => story.takes(card)) }
+
 // Whether a player holds an ending that would land a story from this height.
 pub fn Game.has_ending(self, player: Player, height: Int) -> Bool {
   @hands.of(player).any(card => card.part == :ending and card.drop() == height)

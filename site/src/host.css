@@ -1,0 +1,41 @@
+.host {
+  grid-area: host;
+  display: grid;
+  grid-template-columns: minmax(0, 1fr) var(--hand);
+  align-items: center;
+  column-gap: calc(var(--knot) * .6);
+  height: calc(var(--knot) * 5.4);
+  align-self: center;
+}
+
+.spider { align-self: start; width: 100%; height: calc(var(--knot) * 7.1); margin-bottom: calc(var(--knot) * -1.7) }
+
+.bubble {
+  position: relative;
+  z-index: 1;
+  display: grid;
+  align-content: center;
+  gap: .3em;
+  min-height: calc(var(--knot) * 4);
+  padding: .45em 1em;
+  border: 3px solid var(--anansi);
+  border-radius: 30px 22px 28px 20px / 22px 30px 20px 28px;
+  background: var(--sheet);
+  font-size: clamp(13px, var(--knot) * .68, 24px);
+}
+
+.bubble::after {
+  content: "";
+  position: absolute;
+  top: 55%;
+  right: -12px;
+  width: 20px;
+  height: 20px;
+  border: solid var(--anansi);
+  border-width: 3px 3px 0 0;
+  background: var(--sheet);
+  rotate: 45deg;
+}
+
+p { margin: 0 }
+.prompt { color: var(--you); font-size: .88em; font-weight: bold; line-height: 1.2 }
