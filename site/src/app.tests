@@ -1,5 +1,5 @@
 import test_tabs { css, wait }
-import ./visits { open_game, put, take_turn, tallies, told }
+import ./visits { open_game, put, said, take_turn, tallies, told }
 
 with test_tabs
 
@@ -40,9 +40,9 @@ test "you and Anansi build a story together" {
 test "flags mark the knots that each player's endings land from" {
   tab = open_game()
   for height in 1..13 {
-    expect tab.count(css("#thread-0 .flag.you[data-height='{height}']"))
+    expect tab.count(css("#thread-0 .knot .flag.you[data-height='{height}']"))
       == [3, 5, 6, 7].count(it => it == height)
-    expect tab.count(css("#thread-0 .flag.anansi[data-height='{height}']"))
+    expect tab.count(css("#thread-0 .knot .flag.anansi[data-height='{height}']"))
       == [4, 5, 6].count(it => it == height)
   }
 }
@@ -80,4 +80,36 @@ test "hasty clicks don't play a card twice or out of turn" {
 
   // The card that was picked up during his turn is still in the air.
   expect tallies(tab) == ["13 − 3 = 10", "17 − 3 = 14", "9 knots to go"]
+}
+
+test "Anansi explains each mistake, and nothing moves" {
+  tab = open_game()
+  tab.click("Left story")
+  expect said(tab) == "Pick up one of your cards first, and then choose its thread."
+  tab.click(css(".phrase", text: "An ambitious yam"))
+  expect said(tab) == "Look as long as you like, but those cards are mine."
+  put(tab, "panicked", "Left")
+  expect said(tab) == "But who is it about? That story needs a beginning first."
+  expect tab.is_visible("That card fits nowhere just now. Try another.")
+
+  take_turn(tab, "Auntie Python", "Right")
+  expect said(tab).starts_with("13 take away 4 is 9.")
+  put(tab, "An impatient tortoise", "Right")
+  expect said(tab) == "That story has begun already, and the basket only holds one."
+  put(tab, "shrugged and sprouted", "Right")
+  expect said(tab) == "3 words, and 9 knots to go. An ending has to reach the ground exactly."
+
+  take_turn(tab, "lost a race against a rock", "Right")
+  take_turn(tab, "settled down and sold umbrellas", "Right")
+  expect said(tab) == "5 words, and 3 knots to go. That would bury the poor thing!"
+  expect tallies(tab) == ["10 knots to go", "17 knots to go", "3 knots to go"]
+}
+
+test "a sum carries the flag of whoever could land from where it leaves the story" {
+  tab = open_game()
+  take_turn(tab, "An impatient tortoise", "Left")
+  tab.click("lost a race against a rock")
+  expect tallies(tab) == ["10 − 6 = 4", "14 − 6 = 8", "15 knots to go"]
+  expect tab.count(css(".tally .flag")) == 1 and tab.count(css("#tally-0 .flag.anansi")) == 1
+  expect tab.texts(css(".destination .height")) == ["4", "8"]
 }

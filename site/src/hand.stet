@@ -18,7 +18,7 @@ pub view Hand(player: Player) {
           if player == :you {
             <YourCard card={card} place={place}/>
           } else {
-            <div class="phrase-card"><Face card={card}/></div>
+            <div class="phrase-card" on.pointerup={play.touch_his_card()}><Face card={card}/></div>
           }
         </li>
       }

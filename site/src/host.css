@@ -39,3 +39,4 @@
 
 p { margin: 0 }
 .prompt { color: var(--you); font-size: .88em; font-weight: bold; line-height: 1.2 }
+.remark { font-family: var(--font-heading); line-height: 1.25 }

@@ -9,13 +9,10 @@ pub view Host() {
 
   <div class="host">
     <div class="bubble">
+      <p class="remark" role="status">{play.remark.text}</p>
       <p class="prompt">{prompt()}</p>
     </div>
-    <Spider
-      class="spider"
-      face={if play.phase == :pondering { :thinking } else { :smiling }}
-      counted={@counted}
-    />
+    <Spider class="spider" face={play.remark.face} counted={@counted}/>
   </div>
 }
 

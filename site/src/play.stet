@@ -1,5 +1,6 @@
 // The game that's being played, and what happens from one moment of it to the next.
 import router
+import ./remarks { Remark }
 import ./rules/card { Card }
 import ./rules/deal { deal }
 import ./rules/game { Game, Move }
@@ -18,6 +19,7 @@ pub type Phase = choosing | counting(Count) | pondering | over
 pub var game: Game = deal(asked_deal() else u32(Random.below(deal_count)))
 
 pub var phase = Phase.choosing
+pub var remark: Remark = remarks.greeting
 
 // The place in your hand of the card that you've picked up.
 pub var held: Size? = none
@@ -36,10 +38,25 @@ pub fn pick(place: Size) {
 }
 
 pub fn add_to(story: Size) {
-  card = @held else return
-  if @phase != :choosing or not @game.allows(Move { card, story }) { return }
+  if @phase != :choosing { return }
+  place = @held else {
+    @remark = remarks.empty_handed
+    return
+  }
+
+  card = @game.hands.yours[place]
+  if @game.stories[story].misfit(card) is some(misfit) {
+    @remark = remarks.about_misfit(misfit, card, @game.stories[story])
+    return
+  }
+
   @held = none
-  play_on(Move { card, story })
+  @remark = remarks.checking
+  play_on(Move { card: place, story })
+}
+
+pub fn touch_his_card() {
+  if @phase == :choosing { @remark = remarks.hands_off }
 }
 
 // Plays out your move and then Anansi's, until there's something for you to do.
@@ -67,5 +84,6 @@ fn count_out(player: Player, move: Move) {
   }
 
   await sleep(word_time)
+  @remark = remarks.about_move(@game, player, move)
   @game.play(move)
 }

@@ -45,9 +45,13 @@
   rotate: -25deg;
 }
 
-.height { position: absolute; right: .9em; color: var(--soft-ink); font-size: max(10px, .75em) }
+.destination:not(.passed)::before { box-shadow: 0 0 0 4px var(--gold), 0 0 0 6px var(--you) }
 
-.flags { position: absolute; left: .65em; display: flex; align-items: center; height: 100% }
+.height { position: absolute; right: 1.2em; color: var(--soft-ink); font-size: max(10px, .75em) }
+
+.flags { display: flex; align-items: center }
+.flags:not(:has(*)) { display: none }
+.knot .flags { position: absolute; left: .65em; height: 100% }
 
 .words { left: calc(var(--basket) / 2); font-family: var(--font-heading) }
 
@@ -79,6 +83,8 @@
 
 .tally {
   position: absolute;
+  display: flex;
+  gap: .3em;
   top: calc(100% + 12px);
   left: max(var(--cord), 4.4em);
   margin: 0;
@@ -97,4 +103,4 @@
 .cover { position: absolute; inset: 0 2px -48px; width: auto; height: auto; border-radius: 18px; background: none }
 .inviting .cover { border: 3px dashed #d99a1b; cursor: pointer }
 .inviting .cover:hover { border-style: solid; background: #f7c23c1c }
-.inviting .tally { background: var(--gold) }
+.inviting .tally { background: #ffe9a3 }

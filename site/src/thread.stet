@@ -14,6 +14,7 @@ pub view Thread(place: Size) {
   live counted = @count?.counted else 0
   live offer = offered_card(@story)
   live coming: Card? = if @count is some(count) { count.card } else { @offer }
+  live destination = @story.height - (@coming?.drop() else 0)
 
   <section
     class="thread"
@@ -25,11 +26,14 @@ pub view Thread(place: Size) {
   >
     <div class="cord" style.--length={@story.length} style.--height={@story.height - @counted}>
       <Cloud class="cloud"/>
-      <Knots length={@story.length} reached={@story.height - @counted}/>
+      <Knots length={@story.length} reached={@story.height - @counted} destination={@destination}/>
       <Words story={@story} coming={@coming} counted={@counted}/>
       <div class="basket"><Basket class="rider" rider={hero_of(@story.cards)}/></div>
     </div>
-    <p class="tally" id="tally-{place}">{tally(@story, @coming)}</p>
+    <p class="tally" id="tally-{place}">
+      {tally(@story, @coming)}
+      <Flags height={@destination}/>
+    </p>
     <button
       class="plain cover"
       aria-label={names[place]}
@@ -58,10 +62,10 @@ fn tally(story: Story, coming: Card?) -> Text {
 }
 
 // The knots from the top down, each numbered with its height.
-view Knots(length: Int, reached: Int) {
+view Knots(length: Int, reached: Int, destination: Int) {
   <ol class="knots" aria-hidden="true">
     for height in reverse 0..length {
-      <li class="knot" class.passed={height >= reached}>
+      <li class="knot" class.passed={height >= reached} class.destination={height == destination}>
         if 0 < height < reached {
           <span class="height">"{height}"</span>
           <Flags height={height}/>

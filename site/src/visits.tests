@@ -21,3 +21,5 @@ pub fn scores(tab: BrowserTab) -> List<Text> { tab.texts(css(".score")) }
 pub fn told(tab: BrowserTab, thread: Int) -> Text {
   tab.texts(css("#thread-{thread} .told")).join(" ")
 }
+
+pub fn said(tab: BrowserTab) -> Text { tab.texts(css(".remark")).join("") }

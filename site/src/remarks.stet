@@ -1,0 +1,111 @@
+// What Anansi says. He teases, but he never says anything untrue about the game.
+import ./art/spider { Face }
+import ./rules/card { Card }
+import ./rules/game { Game, Move }
+import ./rules/phrases { Hero, hero_of }
+import ./rules/story { Misfit, Player, Story }
+import ./rules/tactics { is_stranded }
+
+pub data Remark { face: Face, text: Text }
+
+pub fn Remark.new(face: Face, text: Str) -> Remark { Remark { face, text } }
+
+pub const greeting = Remark(
+  :smiling,
+  "Akwaaba, welcome! Every word lowers a story one knot. Land one exactly with an ending, and it's yours.",
+)
+
+// The most notable thing that a move did. A gift leaves the story where the other player can land
+// it, and a threat leaves it where only the mover can.
+type Effect = landing | gift | spoiler | threat | stranding | introduction(Hero) | detail
+
+fn effect_of(before: Game, after: Game, mover: Player, place: Size) -> Effect {
+  (was, now) = (before.stories[place], after.stories[place])
+  if now.keeper is not none { return :landing }
+  if after.has_ending(mover.other(), now.height) { return :gift }
+  if not was.cards.is_empty() and before.has_ending(mover.other(), was.height) { return :spoiler }
+  if after.has_ending(mover, now.height) { return :threat }
+  if is_stranded(after, now) { return :stranding }
+  if was.cards.is_empty() and hero_of(now.cards) is some(hero) { return :introduction(hero) }
+  :detail
+}
+
+// He checks the arithmetic, has an opinion, and says if anyone has to miss a turn.
+pub fn about_move(before: Game, mover: Player, move: Move) -> Remark {
+  after = before.after(move)
+  (from, to) = (before.stories[move.story].height, after.stories[move.story].height)
+  (face, lines) = opinions(mover, effect_of(before, after, mover, move.story))
+
+  // A hand is one card smaller each turn, so going by its size keeps him from repeating himself.
+  line = lines[before.hands.of(mover).size % lines.size]
+  pass = if after.turn == mover { missed_turn(mover.other()) } else { "" }
+  Remark(face, "{from} take away {from - to} is {to}. {line}{pass}")
+}
+
+table missed_turn(stuck: Player) -> Str {
+  :you    => " You can't move, so I'll go again."
+  :anansi => " I can't move, so go again."
+}
+
+fn opinions(mover: Player, effect: Effect) -> (Face, List<Text>) {
+  match (mover, effect) {
+    (_, :introduction(hero)) => (:smiling, [gossip(hero)])
+    (:you, :landing) =>
+      (:delighted, ["Exactly! That one is yours.", "A perfect landing, my friend."])
+    (:you, :gift) =>
+      (:sly, ["Why, I have an ending just that long.", "For me? You shouldn't have."])
+    (:you, :spoiler) =>
+      (:startled, ["Ei! That was my landing!", "My lovely landing! Well spoiled."])
+    (:you, :threat) => (:thinking, ["I see that ending of yours.", "Hmm. You've been counting."])
+    (:you, :stranding) => (:startled, ["Too low for any ending, poor thing."])
+    (:you, :detail) =>
+      (:smiling, ["My legs agree.", "I hadn't heard that part.", "Quite right. Do go on."])
+    (:anansi, :landing) => (
+      :delighted,
+      ["Mine! I couldn't have told it without you.", "Medaase, thank you. I'll treasure it."],
+    )
+    (:anansi, :gift) =>
+      (:startled, ["Oh dear. I hope you aren't counting.", "Please don't look at your endings."])
+    (:anansi, :spoiler) =>
+      (:sly, ["Were you about to land that? Forgive me.", "So sorry. It needed one more detail."])
+    (:anansi, :threat) =>
+      (:sly, ["A number I happen to be fond of.", "No need to look at my endings."])
+    (:anansi, :stranding) => (:sly, ["Now nobody can end it. I do run on."])
+    (:anansi, :detail) => (
+      :smiling,
+      ["It's true. I was there.", "Every word of it happened.", "My grandmother told it just so."],
+    )
+  }
+}
+
+table gossip(hero: Hero) -> Str {
+  :tortoise  => "Ah, Tortoise. We've had some awkward dinners."
+  :leopard   => "I once caught a leopard in a pit, you know."
+  :python    => "I measured a python once. It went well for me."
+  :hornet    => "Hornets! Has anyone seen my calabash?"
+  :goat      => "That goat ate my best web."
+  :crocodile => "Count your legs after this one."
+  :yam       => "I have never met a yam I didn't like."
+  :chicken   => "Keep that beak away from me, please."
+  :elephant  => "I hope the thread holds."
+  :frog      => "That frog owes me six flies."
+}
+
+pub fn about_misfit(misfit: Misfit, card: Card, story: Story) -> Remark {
+  sum =
+    "{card.drop().with_noun("word", "words")}, and {story.height.with_noun("knot", "knots")} to go."
+  Remark(:thinking, match misfit {
+    :already_kept => "That story is over, my friend."
+    :not_begun => "But who is it about? That story needs a beginning first."
+    :already_begun => "That story has begun already, and the basket only holds one."
+    :below_ground => "{sum} That would bury the poor thing!"
+    :needs_ending => "{sum} Very neat, but only an ending may touch the ground."
+    :falls_short => "{sum} An ending has to reach the ground exactly."
+  })
+}
+
+pub const empty_handed =
+  Remark(:smiling, "Pick up one of your cards first, and then choose its thread.")
+
+pub const hands_off = Remark(:sly, "Look as long as you like, but those cards are mine.")
+pub const checking = Remark(:smiling, "Let me just check that on my legs.")
