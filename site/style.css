@@ -45,6 +45,22 @@ body { background: none; color: var(--ink) }
   clip-path: var(--flag);
 }
 
+/* A dialog is a page of a storybook, with a strip of kente along its top. */
+dialog.page {
+  width: min(42rem, 100vw - 1.5rem);
+  max-width: none;
+  padding: 2.4rem clamp(1rem, 4vw, 2.2rem) 1.5rem;
+  border: 3px solid var(--ink);
+  border-radius: var(--hand-cut);
+  background:
+    repeating-linear-gradient(90deg, var(--gold) 0 22px, var(--ink) 0 26px, #2f8f46 0 48px, var(--ink) 0 52px, #d8402f 0 74px, var(--ink) 0 78px)
+    top / 100% 14px no-repeat local var(--sheet);
+  color: var(--ink);
+}
+
+dialog.page::backdrop { background: #2a154660; backdrop-filter: none }
+dialog.page h2 { margin: 0; font: bold 1.5rem/1.2 var(--font-heading) }
+
 @media (prefers-reduced-motion: reduce) {
   *, ::before, ::after { animation: none !important; transition: none !important }
 }

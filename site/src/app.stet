@@ -3,7 +3,9 @@ import ./art/lettering { Lettering }
 import ./art/scenery { Ground, Sky }
 import ./hand { Hand }
 import ./host { Host }
+import ./play
 import ./rules/game { story_count }
+import ./tale { Tale }
 import ./thread { Thread }
 
 view Page() {
@@ -24,5 +26,8 @@ view Page() {
       <div class="his"><Hand player={:anansi}/></div>
     </div>
     <footer><Ground/></footer>
+    if play.phase is :telling(place) {
+      <Tale story={play.game.stories[place]} on.close={play.close_tale()}/>
+    }
   </main>
 }

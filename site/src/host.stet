@@ -26,6 +26,7 @@ fn prompt() -> Text {
     }
     :counting(count) => "{numbers[..count.counted].join(", ")}…"
     :pondering => "Anansi is counting ahead…"
+    :telling(_) => "A story has landed!"
     :over => "Neither of you can move."
   }
 }

@@ -14,7 +14,7 @@ const pondering_time = 1500ms
 // A card that's being played, and how many of its words Anansi has counted so far.
 pub data Count { player: Player, move: Move, card: Card, counted: Size }
 
-pub type Phase = choosing | counting(Count) | pondering | over
+pub type Phase = choosing | counting(Count) | pondering | telling(story: Size) | over
 
 pub var game: Game = deal(asked_deal() else u32(Random.below(deal_count)))
 
@@ -59,16 +59,26 @@ pub fn touch_his_card() {
   if @phase == :choosing { @remark = remarks.hands_off }
 }
 
-// Plays out your move and then Anansi's, until there's something for you to do.
-action play_on(yours: Move) {
+pub fn close_tale() {
+  if @phase is :telling(_) { play_on(none) }
+}
+
+// Plays out your move, if you've made one, and then Anansi's, until there's something for you to
+// do.
+action play_on(yours: Move?) {
   restart if running
 
-  await count_out(:you, yours)
+  if yours is some(move) {
+    await count_out(:you, move)
+    if @phase is :telling(_) { return }
+  }
+
   while @game.turn == :anansi {
     @phase = :pondering
     await sleep(pondering_time)
     his = best_move(@game, Mood.crafty.foresight) else panic("whoever has the turn has a move")
     await count_out(:anansi, his)
+    if @phase is :telling(_) { return }
   }
 
   @phase = if @game.turn is none { :over } else { :choosing }
@@ -86,4 +96,5 @@ fn count_out(player: Player, move: Move) {
   await sleep(word_time)
   @remark = remarks.about_move(@game, player, move)
   @game.play(move)
+  if card.part == :ending { @phase = :telling(move.story) }
 }

@@ -1,0 +1,35 @@
+import test_tabs { css, role, wait }
+import ./visits { open_game, scores, take_turn, tallies }
+
+with test_tabs
+
+test "landing a story writes it out, and Anansi waits until you have read it" {
+  tab = open_game()
+  take_turn(tab, "An impatient tortoise", "Left")
+  take_turn(tab, "lost a race against a rock", "Center")
+  take_turn(tab, "panicked", "Center")
+  take_turn(tab, "shrugged and sprouted", "Left")
+  expect tab.is_visible(role(:dialog, "You keep this story!"))
+  expect tab.texts(css("#tale"))
+    == ["An impatient tortoise counted every star except the small ones, shrugged and sprouted."]
+  expect tab.texts(css(".sum")) == ["3 + 7 + 3 words = 13 knots"]
+
+  tab.click("Keep it")
+  expect scores(tab) == ["1 story kept", "0 stories kept"]
+  expect tallies(tab) == ["Yours!", "3 knots to go", "15 knots to go"]
+  wait(30s)
+  expect tallies(tab) == ["Yours!", "3 knots to go", "13 knots to go"]
+}
+
+test "Anansi keeps a story that you lower onto his ending" {
+  tab = open_game()
+  take_turn(tab, "An impatient tortoise", "Left")
+  take_turn(tab, "lost a race against a rock", "Left")
+  expect tab.is_visible(role(:dialog, "Anansi keeps this story"))
+  expect tab.texts(css("#tale"))
+    == ["An impatient tortoise lost a race against a rock, yawned and became king."]
+  tab.press("escape")
+  expect scores(tab) == ["0 stories kept", "1 story kept"]
+  expect tallies(tab)[0] == "Anansi's"
+  expect tab.is_visible("Your turn. Pick a card from your hand.")
+}
