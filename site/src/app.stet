@@ -4,6 +4,7 @@ import ./art/scenery { Ground, Sky }
 import ./hand { Hand }
 import ./host { Host }
 import ./play
+import ./result { Result }
 import ./rules/game { story_count }
 import ./tale { Tale }
 import ./thread { Thread }
@@ -19,7 +20,9 @@ view Page() {
         <Lettering class="motto" text="COUNTS EVERY WORD"/>
       </h1>
       <Host/>
-      <div class="yours"><Hand player={:you}/></div>
+      <div class="yours">
+        if play.phase == :over { <Result/> } else { <Hand player={:you}/> }
+      </div>
       <div class="threads">
         for place in 0..story_count { <Thread place={place}/> }
       </div>

@@ -12,7 +12,12 @@ pub view Host() {
       <p class="remark" role="status">{play.remark.text}</p>
       <p class="prompt">{prompt()}</p>
     </div>
-    <Spider class="spider" face={play.remark.face} counted={@counted}/>
+    <Spider
+      class="spider"
+      face={play.remark.face}
+      counted={@counted}
+      is_hauling={play.phase == :over}
+    />
   </div>
 }
 
@@ -27,6 +32,6 @@ fn prompt() -> Text {
     :counting(count) => "{numbers[..count.counted].join(", ")}…"
     :pondering => "Anansi is counting ahead…"
     :telling(_) => "A story has landed!"
-    :over => "Neither of you can move."
+    :stuck | :over => "Neither of you can move, so the game is over."
   }
 }

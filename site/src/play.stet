@@ -14,9 +14,9 @@ const pondering_time = 1500ms
 // A card that's being played, and how many of its words Anansi has counted so far.
 pub data Count { player: Player, move: Move, card: Card, counted: Size }
 
-pub type Phase = choosing | counting(Count) | pondering | telling(story: Size) | over
+pub type Phase = choosing | counting(Count) | pondering | telling(story: Size) | stuck | over
 
-pub var game: Game = deal(asked_deal() else u32(Random.below(deal_count)))
+pub var game: Game = deal(asked_deal() else random_deal())
 
 pub var phase = Phase.choosing
 pub var remark: Remark = remarks.greeting
@@ -31,6 +31,15 @@ pub live can_pick = @game.turn is not none and @count?.player != :you
 pub live held_card: Card? = @held.map(place => @game.hands.yours[place])
 
 fn asked_deal() -> u32? { u32.of(try (try router.query("deal")).to_int()) }
+
+fn random_deal() -> u32 { u32(Random.below(deal_count)) }
+
+pub fn new_deal() {
+  @game = deal(random_deal())
+  @held = none
+  @remark = remarks.fresh_deal
+  play_on(none)
+}
 
 pub fn pick(place: Size) {
   if not @can_pick { return }
@@ -81,7 +90,15 @@ action play_on(yours: Move?) {
     if @phase is :telling(_) { return }
   }
 
-  @phase = if @game.turn is none { :over } else { :choosing }
+  if @game.turn is none { await finish() } else { @phase = :choosing }
+}
+
+fn finish() {
+  @held = none
+  @phase = :stuck
+  await sleep(pondering_time)
+  @remark = remarks.farewell(@game)
+  @phase = :over
 }
 
 // The game itself only changes once the last word is counted, so a count can be dropped at any

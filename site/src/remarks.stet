@@ -15,6 +15,24 @@ pub const greeting = Remark(
   "Akwaaba, welcome! Every word lowers a story one knot. Land one exactly with an ending, and it's yours.",
 )
 
+pub const fresh_deal =
+  Remark(:sly, "Three more stories from the sky. There is a way to beat me, too. I checked.")
+
+pub fn farewell(game: Game) -> Remark {
+  haul = match game.stories.count(story => story.keeper is none) {
+    0 => "All three told!"
+    1 => "Up goes the unfinished one."
+    else => "Up go the unfinished ones."
+  }
+
+  match game.leader() {
+    some(:you) =>
+      Remark(:delighted, "{haul} You have out-counted Anansi, and I bow with all eight knees.")
+    some(:anansi) => Remark(:smiling, "{haul} I win, but then I have more legs to count on.")
+    none => Remark(:smiling, "{haul} We are even, which is how friends should part.")
+  }
+}
+
 // The most notable thing that a move did. A gift leaves the story where the other player can land
 // it, and a threat leaves it where only the mover can.
 type Effect = landing | gift | spoiler | threat | stranding | introduction(Hero) | detail

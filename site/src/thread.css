@@ -67,6 +67,10 @@
   transition: translate .28s cubic-bezier(.4, 0, .5, 1);
 }
 
+/* He hauls a story up hand over hand. */
+.hauled .basket { transition: translate 2.4s linear(0, .25 15% 25%, .5 40% 50%, .75 65% 75%, 1 90%) }
+.hauled .words { opacity: .45; transition: opacity 2.4s }
+
 .rider {
   display: block;
   width: 100%;

@@ -15,24 +15,34 @@ pub view Thread(place: Size) {
   live offer = offered_card(@story)
   live coming: Card? = if @count is some(count) { count.card } else { @offer }
   live destination = @story.height - (@coming?.drop() else 0)
+  live is_hauled = play.phase == :over and @story.keeper is none
 
   <section
     class="thread"
+    class.hauled={@is_hauled}
     class.kept={@story.keeper is not none}
     class.you={@story.keeper == :you}
     class.anansi={@story.keeper == :anansi}
     id="thread-{place}"
     class.inviting={@offer is not none}
   >
-    <div class="cord" style.--length={@story.length} style.--height={@story.height - @counted}>
+    <div
+      class="cord"
+      style.--length={@story.length}
+      style.--height={if @is_hauled { @story.length } else { @story.height - @counted }}
+    >
       <Cloud class="cloud"/>
       <Knots length={@story.length} reached={@story.height - @counted} destination={@destination}/>
       <Words story={@story} coming={@coming} counted={@counted}/>
       <div class="basket"><Basket class="rider" rider={hero_of(@story.cards)}/></div>
     </div>
     <p class="tally" id="tally-{place}">
-      {tally(@story, @coming)}
-      <Flags height={@destination}/>
+      if @is_hauled {
+        "Hauled up"
+      } else {
+        {tally(@story, @coming)}
+        <Flags height={@destination}/>
+      }
     </p>
     <button
       class="plain cover"

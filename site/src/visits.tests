@@ -23,3 +23,37 @@ pub fn told(tab: BrowserTab, thread: Int) -> Text {
 }
 
 pub fn said(tab: BrowserTab) -> Text { tab.texts(css(".remark")).join("") }
+
+// Takes each of these turns, and closes any tale that lands.
+pub fn take_turns(tab: BrowserTab, turns: [(Str, Str)]) {
+  for (phrase, story) in turns {
+    take_turn(tab, phrase, story)
+    while tab.is_visible(css("#tale")) {
+      tab.press("escape")
+      wait(30s)
+    }
+  }
+}
+
+pub fn win(tab: BrowserTab) {
+  take_turns(tab, [
+    ("An impatient tortoise", "Left"),
+    ("lost a race against a rock", "Center"),
+    ("panicked", "Center"),
+    ("shrugged and sprouted", "Left"),
+    ("invented trousers", "Center"),
+    ("settled down and sold umbrellas", "Right"),
+  ])
+}
+
+pub fn lose(tab: BrowserTab) {
+  take_turns(tab, [
+    ("An impatient tortoise", "Left"),
+    ("lost a race against a rock", "Left"),
+    ("Auntie Python", "Right"),
+    ("invented trousers", "Center"),
+    ("juggled coconuts", "Right"),
+    ("panicked", "Center"),
+    ("shrugged and sprouted", "Center"),
+  ])
+}

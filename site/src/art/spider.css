@@ -8,3 +8,8 @@ svg { display: block; overflow: visible; stroke-linecap: round; stroke-linejoin:
 .lifted .foot { fill: #fffdf6; scale: 1 }
 
 text { fill: #2a1546; font: bold 19px var(--font-sans); text-anchor: middle }
+
+.hauling .leg { animation: haul .6s 4 }
+.hauling .leg:nth-of-type(even) { animation-direction: reverse }
+
+@keyframes haul { 25% { rotate: 14deg } 75% { rotate: -14deg } }

@@ -4,10 +4,10 @@ import ../rules/card { leg_count }
 pub type Face = smiling | thinking | sly | startled | delighted
 
 // He lifts one leg for each word that he has counted.
-pub view Spider(face: Face, counted: Int, ...svg) {
+pub view Spider(face: Face, counted: Int, is_hauling: Bool, ...svg) {
   <svg viewBox="-150 0 300 180" role="img" aria-label="Anansi the spider, {face.name}" ...>
     <Sun/>
-    <g class="figure">
+    <g class.hauling={is_hauling}>
       <path d="M0 -400 V30" stroke="#fff" stroke-width="2.5"/>
       for leg in 0..leg_count { <Leg leg={leg} is_lifted={leg < counted}/> }
       <g filter="url(#wobble)"><Body/><Head face={face}/></g>

@@ -1,0 +1,28 @@
+// How the game came out, which is shown in place of your hand.
+import ./art/lettering { Lettering }
+import ./play
+import ./rules/story { Player }
+
+table headline(winner: Player?) -> Str {
+  some(:you)    => "You win"
+  some(:anansi) => "Anansi wins"
+  none          => "A tie"
+}
+
+pub view Result() {
+  live winner = play.game.leader()
+
+  <section
+    class="result"
+    class.you={@winner == :you}
+    class.anansi={@winner == :anansi}
+    aria-label="Result"
+  >
+    <h2>
+      <span class="sr-only">{headline(@winner)}</span>
+      <Lettering class="headline" text={headline(@winner).upper_ascii()}/>
+    </h2>
+    <p class="final">"You {play.game.score(:you)}, Anansi {play.game.score(:anansi)}"</p>
+    <button class="primary" autofocus on.click={play.new_deal()}>"Play a new deal"</button>
+  </section>
+}

@@ -1,0 +1,26 @@
+import test_tabs { css }
+import ./visits { lose, open_game, said, scores, tallies, win }
+
+with test_tabs
+
+test "when nobody can move, the unfinished story is hauled up and the most stories wins" {
+  tab = open_game()
+  win(tab)
+  expect tab.texts(css(".result h2, .final")) == ["You win", "You 2, Anansi 0"]
+  expect tallies(tab) == ["Yours!", "Hauled up", "Yours!"]
+  expect (tab.attribute(css("#thread-1 .cord"), "style") else "").contains("--height: 17")
+  expect said(tab).starts_with("Up goes the unfinished one. You have out-counted Anansi")
+}
+
+test "Anansi can win too, and a new deal starts afresh" {
+  tab = open_game()
+  lose(tab)
+  expect tab.texts(css(".result h2, .final")) == ["Anansi wins", "You 1, Anansi 2"]
+  expect tallies(tab) == ["Anansi's", "Yours!", "Anansi's"]
+  expect said(tab).starts_with("All three told! I win")
+
+  tab.click("Play a new deal")
+  expect scores(tab) == ["0 stories kept", "0 stories kept"]
+  expect tab.count(css(".phrase")) == 20 and tab.count(css(".told")) == 0
+  expect tab.is_visible("Your turn. Pick a card from your hand.")
+}
