@@ -32,4 +32,4 @@ h1 { grid-area: title; align-self: start; margin: calc(var(--knot) * .7) 0 0; ro
 .yours, .his { padding-block: calc(var(--knot) * 1.7) 8px }
 .threads { grid-area: threads; display: grid; grid-template-columns: repeat(3, 1fr) }
 
-footer { position: relative; min-height: 104px; z-index: -1 }
+footer { position: relative; min-height: 104px }

@@ -8,6 +8,7 @@ import ./result { Result }
 import ./rules/game { story_count }
 import ./tale { Tale }
 import ./thread { Thread }
+import ./toolbar { Toolbar }
 
 view Page() {
   <main class="light">
@@ -28,7 +29,7 @@ view Page() {
       </div>
       <div class="his"><Hand player={:anansi}/></div>
     </div>
-    <footer><Ground/></footer>
+    <footer><Ground/><Toolbar/></footer>
     if play.phase is :telling(place) {
       <Tale story={play.game.stories[place]} on.close={play.close_tale()}/>
     }

@@ -1,9 +1,9 @@
 // The game that's being played, and what happens from one moment of it to the next.
-import router
+import ./address
 import ./remarks { Remark }
 import ./rules/card { Card }
-import ./rules/deal { deal }
 import ./rules/game { Game, Move }
+import ./rules/history { History }
 import ./rules/story { Player }
 import ./rules/tactics { Mood, best_move }
 
@@ -16,7 +16,8 @@ pub data Count { player: Player, move: Move, card: Card, counted: Size }
 
 pub type Phase = choosing | counting(Count) | pondering | telling(story: Size) | stuck | over
 
-pub var game: Game = deal(asked_deal() else random_deal())
+pub var history: History = address.read() else random_deal()
+pub live game: Game = @history.game
 
 pub var phase = Phase.choosing
 pub var remark: Remark = remarks.greeting
@@ -28,17 +29,33 @@ pub live count: Count? = if @phase is :counting(count) { count } else { none }
 
 // You may pick up your next card while Anansi is playing his.
 pub live can_pick = @game.turn is not none and @count?.player != :you
+pub live can_take_back = @history.has_begun() or @count is not none
 pub live held_card: Card? = @held.map(place => @game.hands.yours[place])
 
-fn asked_deal() -> u32? { u32.of(try (try router.query("deal")).to_int()) }
+fn random_deal() -> History { History(u32(Random.below(deal_count))) }
 
-fn random_deal() -> u32 { u32(Random.below(deal_count)) }
+// A game from the address may be at any point, such as the middle of Anansi's turn.
+task begin {
+  carry_on(if @history.has_begun() { remarks.welcome_back } else { remarks.greeting })
+}
+
+// Drops whatever was going on, and goes on from the game as it now stands.
+fn carry_on(take opening: Remark) {
+  @held = none
+  @remark = opening
+  address.write(@history)
+  play_on(none)
+}
 
 pub fn new_deal() {
-  @game = deal(random_deal())
-  @held = none
-  @remark = remarks.fresh_deal
-  play_on(none)
+  @history = random_deal()
+  carry_on(remarks.fresh_deal)
+}
+
+pub fn take_back() {
+  // A card of yours that's still being counted isn't in the history yet.
+  if @count?.player != :you { @history.take_back() }
+  carry_on(remarks.taken_back)
 }
 
 pub fn pick(place: Size) {
@@ -112,6 +129,7 @@ fn count_out(player: Player, move: Move) {
 
   await sleep(word_time)
   @remark = remarks.about_move(@game, player, move)
-  @game.play(move)
+  @history.play(move)
+  address.write(@history)
   if card.part == :ending { @phase = :telling(move.story) }
 }

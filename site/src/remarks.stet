@@ -127,3 +127,5 @@ pub const empty_handed =
 
 pub const hands_off = Remark(:sly, "Look as long as you like, but those cards are mine.")
 pub const checking = Remark(:smiling, "Let me just check that on my legs.")
+pub const taken_back = Remark(:smiling, "Of course. I was looking the other way with all my eyes.")
+pub const welcome_back = Remark(:smiling, "There you are! I haven't touched a thing.")

@@ -1,0 +1,51 @@
+// A game with the moves that led to it, so that they can be taken back or written down.
+import ./deal { deal }
+import ./game { Game, Move }
+
+data Turn { before: Game, move: Move }
+
+pub type History { pub readonly seed: u32, pub readonly game: Game, turns: List<Turn> }
+
+pub fn History.new(seed: u32) -> History { History { seed, game: deal(seed), turns: [] } }
+
+pub fn History.play(edit self, move: Move) {
+  require @game.allows(move)
+
+  @turns.push(Turn { before: @game, move })
+  @game.play(move)
+}
+
+pub fn History.has_begun(self) -> Bool { not @turns.is_empty() }
+
+// Goes back to just before your last card, which takes back Anansi's replies too.
+pub fn History.take_back(edit self) {
+  if @turns.find_last_where(turn => turn.before.turn == :you) is some(last) { @rewind_to(last) }
+}
+
+fn History.rewind_to(edit self, turn: Size) {
+  @game = @turns[turn].before
+  @turns.truncate(turn)
+}
+
+// Each move is a digit for the card's place in its hand, and a letter for the story, as in "0c2a".
+pub fn History.notation(self) -> Text {
+  @turns.map(turn => "{turn.move.card}{["a", "b", "c"][turn.move.story]}").join("")
+}
+
+// Anyone can write a notation, so it's only followed as far as it keeps to the rules.
+pub fn History.replay(seed: u32, notation: Str) -> History {
+  var history = History(seed)
+  for pair in notation.bytes.chunks(2) {
+    move = read_move(pair) else break
+    if not history.game.allows(move) { break }
+    history.play(move)
+  }
+
+  history
+}
+
+fn read_move(pair: [u8]) -> Move? {
+  [digit, letter] = pair else return none
+  if digit is not '0'..='9' or letter is not 'a'..='c' { return none }
+  Move { card: digit - '0', story: letter - 'a' }
+}

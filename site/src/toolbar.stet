@@ -1,0 +1,32 @@
+// The buttons along the ground.
+import icons { Icon }
+import widgets/dialog
+import ./play
+
+action ask_for_new_deal() {
+  skip if running
+
+  is_under_way = play.history.has_begun() and play.game.turn is not none
+  if not is_under_way
+      or await dialog.confirm(
+        "Leave this game unfinished?",
+        accept: "Deal again",
+        decline: "Keep playing",
+      ) {
+    play.new_deal()
+  }
+}
+
+pub view Toolbar() {
+  <div class="toolbar">
+    <div class="tools">
+      <button disabled={not play.can_take_back} on.click={play.take_back()}>
+        <Icon name={icons.undo_2}/>"Take back"
+      </button>
+    </div>
+    <div class="tools">
+      <button on.click={ask_for_new_deal()}><Icon name={icons.shuffle}/>"New deal"</button>
+    </div>
+  </div>
+  <dialog.ConfirmDialog/>
+}

@@ -1,0 +1,59 @@
+import test_tabs { css, open_tab, wait }
+import ./visits { open_game, put, scores, take_turn, take_turns, tallies, told, win }
+
+with test_tabs
+
+const untouched: List<Text> = ["13 knots to go", "17 knots to go", "15 knots to go"]
+
+test "Take back returns one card of yours, whenever in the turn it's pressed" {
+  tab = open_game()
+  expect tab.is_disabled("Take back")
+  take_turn(tab, "Auntie Python", "Right")
+  put(tab, "lost a race against a rock", "Right")
+
+  // These are during your count, his pondering, his count and your next turn.
+  wait(each(1s, 3s, 5s, 30s))
+  tab.click("Take back")
+  wait(30s)
+  expect tallies(tab) == ["13 knots to go", "17 knots to go", "9 knots to go"]
+  expect tab.count(css(".phrase")) == 18
+  tab.click("Take back")
+  expect tallies(tab) == untouched and tab.is_disabled("Take back")
+}
+
+test "Take back reopens a finished game, and gives back the story" {
+  tab = open_game()
+  win(tab)
+  tab.click("Take back")
+  expect tallies(tab) == ["Yours!", "1 knot to go", "5 knots to go"]
+  expect scores(tab) == ["1 story kept", "0 stories kept"]
+}
+
+test "a new deal asks first, and then nothing of the old game plays on" {
+  tab = open_game()
+  take_turn(tab, "Auntie Python", "Right")
+  tab.click("New deal")
+  tab.click("Keep playing")
+  expect told(tab, 2) == "Auntie Python fell into the fufu,"
+  put(tab, "panicked", "Right")
+  tab.click("New deal")
+  tab.click("Deal again")
+  wait(30s)
+  expect tab.count(css(".phrase")) == 20 and tab.count(css(".told")) == 0
+  expect not tab.address().starts_with("/?deal=2&")
+}
+
+test "a reload in the middle of Anansi's turn loses nothing" {
+  tab = open_game()
+  put(tab, "Auntie Python", "Right")
+  wait(2s)
+  tab.reload()
+  wait(30s)
+  expect told(tab, 2) == "Auntie Python fell into the fufu,"
+  expect tab.address() == "/?deal=2&moves=0c2c"
+}
+
+test "a mangled address still gives a game" {
+  tab = open_tab(each("/", "/?deal=-1", "/?deal=soup&moves=0a", "/?deal=2&moves=9z"))
+  expect tab.count(css(".phrase")) == 20
+}
