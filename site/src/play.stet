@@ -1,11 +1,13 @@
 // The game that's being played, and what happens from one moment of it to the next.
 import ./address
+import ./preferences
 import ./remarks { Remark }
 import ./rules/card { Card }
 import ./rules/game { Game, Move }
 import ./rules/history { History }
+import ./rules/lookahead { to_the_end }
 import ./rules/story { Player }
-import ./rules/tactics { Mood, best_move }
+import ./rules/tactics { best_move }
 
 const deal_count = 100_000
 const word_time = 320ms
@@ -58,6 +60,19 @@ pub fn take_back() {
   carry_on(remarks.taken_back)
 }
 
+pub fn return_to_slip() {
+  @history.return_to_slip()
+  carry_on(remarks.second_chance)
+}
+
+// In the tales, it's Anansi's wife Aso who tells him how to win the stories from the sky god.
+pub fn ask_aso() {
+  if @phase != :choosing { return }
+  move = best_move(@game, to_the_end) else return
+  @held = move.card
+  @remark = remarks.advice(@game, move)
+}
+
 pub fn pick(place: Size) {
   if not @can_pick { return }
   @held = if @held == place { none } else { place }
@@ -102,7 +117,7 @@ action play_on(yours: Move?) {
   while @game.turn == :anansi {
     @phase = :pondering
     await sleep(pondering_time)
-    his = best_move(@game, Mood.crafty.foresight) else panic("whoever has the turn has a move")
+    his = best_move(@game, preferences.mood.foresight) else panic("whoever has the turn has a move")
     await count_out(:anansi, his)
     if @phase is :telling(_) { return }
   }

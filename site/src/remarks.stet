@@ -4,7 +4,7 @@ import ./rules/card { Card }
 import ./rules/game { Game, Move }
 import ./rules/phrases { Hero, hero_of }
 import ./rules/story { Misfit, Player, Story }
-import ./rules/tactics { is_stranded }
+import ./rules/tactics { can_force_win, is_stranded }
 
 pub data Remark { face: Face, text: Text }
 
@@ -109,6 +109,17 @@ table gossip(hero: Hero) -> Str {
   :frog      => "That frog owes me six flies."
 }
 
+pub fn advice(game: Game, move: Move) -> Remark {
+  phrase = game.hands.yours[move.card].phrase()
+  side = ["left", "center", "right"][move.story]
+  tip = "My wife Aso would put “{phrase}” on the {side} thread."
+  if can_force_win(game) {
+    Remark(:startled, "{tip} Whose side is she on?")
+  } else {
+    Remark(:sly, "{tip} But you'll only win if I slip.")
+  }
+}
+
 pub fn about_misfit(misfit: Misfit, card: Card, story: Story) -> Remark {
   sum =
     "{card.drop().with_noun("word", "words")}, and {story.height.with_noun("knot", "knots")} to go."
@@ -129,3 +140,4 @@ pub const hands_off = Remark(:sly, "Look as long as you like, but those cards ar
 pub const checking = Remark(:smiling, "Let me just check that on my legs.")
 pub const taken_back = Remark(:smiling, "Of course. I was looking the other way with all my eyes.")
 pub const welcome_back = Remark(:smiling, "There you are! I haven't touched a thing.")
+pub const second_chance = Remark(:smiling, "Just here, you could still beat me. Have another look.")

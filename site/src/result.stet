@@ -11,6 +11,7 @@ table headline(winner: Player?) -> Str {
 
 pub view Result() {
   live winner = play.game.leader()
+  live slip = play.history.slipped_card()
 
   <section
     class="result"
@@ -23,6 +24,10 @@ pub view Result() {
       <Lettering class="headline" text={headline(@winner).upper_ascii()}/>
     </h2>
     <p class="final">"You {play.game.score(:you)}, Anansi {play.game.score(:anansi)}"</p>
+    if @slip is some(card) {
+      <p class="slip">"You had a sure win until you played “{card.phrase()}” where you did."</p>
+      <button on.click={play.return_to_slip()}>"Try again from there"</button>
+    }
     <button class="primary" autofocus on.click={play.new_deal()}>"Play a new deal"</button>
   </section>
 }

@@ -24,3 +24,16 @@ test "Anansi can win too, and a new deal starts afresh" {
   expect tab.count(css(".phrase")) == 20 and tab.count(css(".told")) == 0
   expect tab.is_visible("Your turn. Pick a card from your hand.")
 }
+
+test "after a loss, you can go back to the card that lost it" {
+  tab = open_game()
+  lose(tab)
+
+  // Instead, "panicked" would have left the center story at 3, which only you can land. His two
+  // middles would then have had to leave the right one at 5 or 6, and you can land either.
+  expect tab.has_text(css(".slip"), "“juggled coconuts”")
+  tab.click("Try again from there")
+  expect tallies(tab) == ["Anansi's", "4 knots to go", "13 knots to go"]
+  tab.click("Hint")
+  expect said(tab).ends_with("Whose side is she on?")
+}

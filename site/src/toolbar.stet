@@ -2,6 +2,8 @@
 import icons { Icon }
 import widgets/dialog
 import ./play
+import ./preferences
+import ./rules/tactics { Mood }
 
 action ask_for_new_deal() {
   skip if running
@@ -20,11 +22,21 @@ action ask_for_new_deal() {
 pub view Toolbar() {
   <div class="toolbar">
     <div class="tools">
+      <button disabled={play.phase != :choosing} on.click={play.ask_aso()}>
+        <Icon name={icons.lightbulb}/>"Hint"
+      </button>
       <button disabled={not play.can_take_back} on.click={play.take_back()}>
         <Icon name={icons.undo_2}/>"Take back"
       </button>
     </div>
     <div class="tools">
+      <select
+        aria-label="Anansi's mood"
+        value={preferences.mood}
+        on.change={preferences.set_mood(value)}
+      >
+        for mood in Mood.all { <option value={mood.name}>"{mood.label} Anansi"</option> }
+      </select>
       <button on.click={ask_for_new_deal()}><Icon name={icons.shuffle}/>"New deal"</button>
     </div>
   </div>

@@ -1,5 +1,5 @@
 import test_tabs { css, open_tab, wait }
-import ./visits { open_game, put, scores, take_turn, take_turns, tallies, told, win }
+import ./visits { open_game, put, said, scores, take_turn, take_turns, tallies, told, win }
 
 with test_tabs
 
@@ -56,4 +56,44 @@ test "a reload in the middle of Anansi's turn loses nothing" {
 test "a mangled address still gives a game" {
   tab = open_tab(each("/", "/?deal=-1", "/?deal=soup&moves=0a", "/?deal=2&moves=9z"))
   expect tab.count(css(".phrase")) == 20
+}
+
+test "his mood changes how he plays, and is remembered" {
+  tab = open_game()
+  tab.type("Anansi's mood", "Sleepy Anansi")
+  tab.reload()
+  take_turn(tab, "Auntie Python", "Right")
+  expect told(tab, 2) == "Auntie Python climbed the tallest palm for no good reason,"
+}
+
+test "doing as Aso says beats even the legendary Anansi" {
+  tab = open_tab("/?deal={each(2, 3, 4)}")
+  tab.type("Anansi's mood", "Legendary Anansi")
+  while not tab.is_visible(css(".result")) {
+    if tab.is_visible(css("#tale")) {
+      tab.press("escape")
+    } else {
+      tab.click("Hint")
+      expect said(tab).contains("“{tab.texts(css("[aria-pressed=true] .phrase"))[0]}”")
+      side = ["Left", "Center", "Right"].first_where(
+        it => said(tab).contains("{it.lower_ascii()} thread")
+      )
+      tab.click("{side else "No"} story")
+    }
+
+    wait(30s)
+  }
+
+  expect tab.texts(css(".result h2")) == ["You win"] and tab.count(css(".slip")) == 0
+}
+
+test "a hint doesn't promise a win that has gone" {
+  tab = open_game()
+  take_turns(tab, [
+    ("An impatient tortoise", "Left"),
+    ("lost a race against a rock", "Left"),
+    ("Auntie Python", "Right"),
+  ])
+  tab.click("Hint")
+  expect said(tab).ends_with("But you'll only win if I slip.")
 }

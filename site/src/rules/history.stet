@@ -1,6 +1,8 @@
 // A game with the moves that led to it, so that they can be taken back or written down.
+import ./card { Card }
 import ./deal { deal }
 import ./game { Game, Move }
+import ./tactics { can_force_win }
 
 data Turn { before: Game, move: Move }
 
@@ -20,6 +22,22 @@ pub fn History.has_begun(self) -> Bool { not @turns.is_empty() }
 // Goes back to just before your last card, which takes back Anansi's replies too.
 pub fn History.take_back(edit self) {
   if @turns.find_last_where(turn => turn.before.turn == :you) is some(last) { @rewind_to(last) }
+}
+
+// The last turn on which you had a sure win and let it go, unless you have one now.
+fn History.slip(self) -> Size? {
+  if can_force_win(@game) { return none }
+  @turns.find_last_where(turn => can_force_win(turn.before))
+}
+
+// That turn was yours, since a win that Anansi could undo wouldn't have been sure.
+pub fn History.slipped_card(self) -> Card? {
+  turn = @turns[try @slip()]
+  turn.before.hands.yours[turn.move.card]
+}
+
+pub fn History.return_to_slip(edit self) {
+  if @slip() is some(turn) { @rewind_to(turn) }
 }
 
 fn History.rewind_to(edit self, turn: Size) {

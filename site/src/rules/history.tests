@@ -23,3 +23,15 @@ test "taking back returns your last card, and his reply if he has made one" {
   history.take_back()
   expect history == History(2)
 }
+
+test "however a game is thrown away, there's a turn of yours to win it from" {
+  seed = u32(each(0..12))
+  var rng = random.new(seed)
+  var history = History(seed)
+  while rng.choice(history.game.moves()) is some(move) { history.play(move) }
+  expect (history.slipped_card() is none) == (history.game.leader() == :you)
+  if history.game.leader() != :you {
+    history.return_to_slip()
+    expect history.game.turn == :you and can_force_win(history.game)
+  }
+}
