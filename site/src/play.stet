@@ -8,6 +8,7 @@ import ./rules/history { History }
 import ./rules/lookahead { to_the_end }
 import ./rules/story { Player }
 import ./rules/tactics { best_move }
+import ./storybook
 
 const deal_count = 100_000
 const word_time = 320ms
@@ -146,5 +147,11 @@ fn count_out(player: Player, move: Move) {
   @remark = remarks.about_move(@game, player, move)
   @history.play(move)
   address.write(@history)
-  if card.part == :ending { @phase = :telling(move.story) }
+  if card.part == :ending { land(move.story) }
+}
+
+fn land(place: Size) {
+  story = @game.stories[place]
+  if story.keeper == :you { storybook.keep(story) }
+  @phase = :telling(place)
 }

@@ -4,6 +4,7 @@ import widgets/dialog
 import ./play
 import ./preferences
 import ./rules/tactics { Mood }
+import ./storybook { Storybook }
 
 action ask_for_new_deal() {
   skip if running
@@ -20,6 +21,8 @@ action ask_for_new_deal() {
 }
 
 pub view Toolbar() {
+  var shows_storybook = false
+
   <div class="toolbar">
     <div class="tools">
       <button disabled={play.phase != :choosing} on.click={play.ask_aso()}>
@@ -38,7 +41,9 @@ pub view Toolbar() {
         for mood in Mood.all { <option value={mood.name}>"{mood.label} Anansi"</option> }
       </select>
       <button on.click={ask_for_new_deal()}><Icon name={icons.shuffle}/>"New deal"</button>
+      <button on.click={@shows_storybook = true}><Icon name={icons.book_open}/>"Storybook"</button>
     </div>
   </div>
+  if @shows_storybook { <Storybook on.close={@shows_storybook = false}/> }
   <dialog.ConfirmDialog/>
 }

@@ -1,0 +1,32 @@
+import test_tabs { BrowserTab, css }
+import ./visits { lose, open_game, take_turns, win }
+
+with test_tabs
+
+fn read_book(tab: BrowserTab) -> List<Text> {
+  tab.click("Storybook")
+  tales = tab.texts(css("dialog li"))
+  expect tab.is_visible(css(".blank")) == tales.is_empty()
+  tab.click("Close")
+  tales
+}
+
+test "your stories are kept once each, newest first, for your next visit" {
+  tab = open_game()
+  expect read_book(tab).is_empty()
+  win(tab)
+  tab.click("Take back")
+  take_turns(tab, [("settled down and sold umbrellas", "Right")])
+  expect read_book(open_game()) == [
+    "Somebody's goat climbed the tallest palm for no good reason, settled down and sold umbrellas.",
+    "An impatient tortoise counted every star except the small ones, shrugged and sprouted.",
+  ]
+}
+
+test "Anansi's stories aren't yours to keep" {
+  tab = open_game()
+  lose(tab)
+  expect read_book(tab) == [
+    "An ambitious yam fell into the fufu, invented trousers, taught the mosquitoes opera, panicked, shrugged and sprouted.",
+  ]
+}
