@@ -3,6 +3,7 @@ import ./art/lettering { Lettering }
 import ./art/scenery { Ground, Sky }
 import ./hand { Hand }
 import ./host { Host }
+import ./keys
 import ./play
 import ./result { Result }
 import ./rules/game { story_count }
@@ -11,7 +12,7 @@ import ./thread { Thread }
 import ./toolbar { Toolbar }
 
 view Page() {
-  <main class="light">
+  <main class="light" on.keydown={keys.press(event)}>
     <CrayonFilters/>
     <Sky/>
     <div class="scene">

@@ -34,7 +34,9 @@ view YourCard(card: Card, place: Size) {
     aria-description="{card.part.name}, {card.drop().with_noun("word", "words")}"
     aria-pressed={play.held == place}
     aria-disabled={not play.can_pick}
-    on.click={play.pick(place)}
+    draggable={play.can_pick}
+    on.dragstart={play.pick_up(place)}
+    on.click={if play.held == place { play.put_down() } else { play.pick_up(place) }}
   >
     <Face card={card}/>
   </button>

@@ -74,10 +74,11 @@ pub fn ask_aso() {
   @remark = remarks.advice(@game, move)
 }
 
-pub fn pick(place: Size) {
-  if not @can_pick { return }
-  @held = if @held == place { none } else { place }
+pub fn pick_up(place: Size) {
+  if @can_pick { @held = place }
 }
+
+pub fn put_down() { @held = none }
 
 pub fn add_to(story: Size) {
   if @phase != :choosing { return }

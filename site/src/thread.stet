@@ -49,6 +49,7 @@ pub view Thread(place: Size) {
       aria-label={names[place]}
       aria-describedby="tally-{place}"
       on.click={play.add_to(place)}
+      on.drop={if event.files.is_empty() { play.add_to(place) }}
     ></button>
   </section>
 }
