@@ -59,6 +59,7 @@ dialog.page {
 }
 
 dialog.page::backdrop { background: #2a154660; backdrop-filter: none }
+dialog.page header { display: flex; align-items: center; justify-content: space-between; gap: 1rem }
 dialog.page h2 { margin: 0; font: bold 1.5rem/1.2 var(--font-heading) }
 
 @media (prefers-reduced-motion: reduce) {

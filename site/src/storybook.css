@@ -1,4 +1,3 @@
-header { display: flex; align-items: center; justify-content: space-between; gap: 1rem }
 ol { margin: 0; padding: 0 }
 
 li, .blank {

@@ -1,6 +1,7 @@
 // The buttons along the ground.
 import icons { Icon }
 import widgets/dialog
+import ./help { Help }
 import ./play
 import ./preferences
 import ./rules/tactics { Mood }
@@ -22,6 +23,7 @@ action ask_for_new_deal() {
 
 pub view Toolbar() {
   var shows_storybook = false
+  var shows_help = false
 
   <div class="toolbar">
     <div class="tools">
@@ -42,8 +44,10 @@ pub view Toolbar() {
       </select>
       <button on.click={ask_for_new_deal()}><Icon name={icons.shuffle}/>"New deal"</button>
       <button on.click={@shows_storybook = true}><Icon name={icons.book_open}/>"Storybook"</button>
+      <button on.click={@shows_help = true}><Icon name={icons.scroll_text}/>"Rules"</button>
     </div>
   </div>
   if @shows_storybook { <Storybook on.close={@shows_storybook = false}/> }
+  if @shows_help { <Help on.close={@shows_help = false}/> }
   <dialog.ConfirmDialog/>
 }

@@ -97,3 +97,14 @@ test "a hint doesn't promise a win that has gone" {
   tab.click("Hint")
   expect said(tab).ends_with("But you'll only win if I slip.")
 }
+
+test "the rules open over the game, and keys pressed there don't play a card" {
+  tab = open_game()
+  tab.click("Auntie Python")
+  tab.click("Rules")
+  expect tab.is_visible("You must play if you can.")
+  tab.press("1")
+  tab.click("Close")
+  wait(30s)
+  expect not tab.is_visible("You must play if you can.") and tab.count(css(".phrase")) == 20
+}
