@@ -1,5 +1,6 @@
 // The game that's being played, and what happens from one moment of it to the next.
 import ./address
+import ./music
 import ./preferences
 import ./remarks { Remark }
 import ./rules/card { Card }
@@ -95,6 +96,7 @@ pub fn add_to(story: Size) {
 
   @held = none
   @remark = remarks.checking
+  music.wake()
   play_on(Move { card: place, story })
 }
 
@@ -132,6 +134,7 @@ fn finish() {
   @phase = :stuck
   await sleep(pondering_time)
   @remark = remarks.farewell(@game)
+  music.flourish([0, 2, 3, 5, 3, 5, 7, 8, 10])
   @phase = :over
 }
 
@@ -141,6 +144,7 @@ fn count_out(player: Player, move: Move) {
   card = copy @game.hands.of(player)[move.card]
   for counted in 0..=card.drop() {
     @phase = :counting(Count { player, move, card, counted })
+    if counted > 0 { music.pluck(@game.stories[move.story].height - counted) }
     await sleep(word_time)
   }
 
@@ -154,5 +158,6 @@ fn count_out(player: Player, move: Move) {
 fn land(place: Size) {
   story = @game.stories[place]
   if story.keeper == :you { storybook.keep(story) }
+  music.flourish(if story.keeper == :you { [5, 7, 8, 10, 12, 15] } else { [8, 7, 4, 5] })
   @phase = :telling(place)
 }

@@ -45,6 +45,12 @@ pub view Toolbar() {
       <button on.click={ask_for_new_deal()}><Icon name={icons.shuffle}/>"New deal"</button>
       <button on.click={@shows_storybook = true}><Icon name={icons.book_open}/>"Storybook"</button>
       <button on.click={@shows_help = true}><Icon name={icons.scroll_text}/>"Rules"</button>
+      <button
+        aria-label={if preferences.is_muted { "Turn sound on" } else { "Turn sound off" }}
+        on.click={preferences.toggle_sound()}
+      >
+        <Icon name={if preferences.is_muted { icons.volume_x } else { icons.volume_2 }}/>
+      </button>
     </div>
   </div>
   if @shows_storybook { <Storybook on.close={@shows_storybook = false}/> }

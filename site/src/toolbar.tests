@@ -108,3 +108,11 @@ test "the rules open over the game, and keys pressed there don't play a card" {
   wait(30s)
   expect not tab.is_visible("You must play if you can.") and tab.count(css(".phrase")) == 20
 }
+
+test "the choice of silence is remembered" {
+  tab = open_game()
+  tab.click("Turn sound off")
+  tab.reload()
+  tab.click("Turn sound on")
+  expect tab.is_visible("Turn sound off")
+}
