@@ -67,7 +67,8 @@ test "his mood changes how he plays, and is remembered" {
 }
 
 test "doing as Aso says beats even the legendary Anansi" {
-  tab = open_tab("/?deal={each(2, 3, 4)}")
+  set_time_limit(120s)
+  tab = open_game(deal: each(2, 3, 4))
   tab.type("Anansi's mood", "Legendary Anansi")
   while not tab.is_visible(css(".result")) {
     if tab.is_visible(css("#tale")) {
@@ -109,10 +110,13 @@ test "the rules open over the game, and keys pressed there don't play a card" {
   expect not tab.is_visible("You must play if you can.") and tab.count(css(".phrase")) == 20
 }
 
-test "the choice of silence is remembered" {
-  tab = open_game()
+test "the choice of silence is remembered, and the game plays on with sound" {
+  set_time_limit(120s)
+  tab = open_tab("/?deal=2")
   tab.click("Turn sound off")
   tab.reload()
   tab.click("Turn sound on")
   expect tab.is_visible("Turn sound off")
+  take_turns(tab, [("An impatient tortoise", "Left"), ("lost a race against a rock", "Left")])
+  expect tallies(tab)[0] == "Anansi's"
 }

@@ -1,7 +1,12 @@
 // Steps that the page tests share. They play deal 2, whose threads have 13, 17 and 15 knots.
 import test_tabs { BrowserTab, css, open_tab, wait }
 
-pub fn open_game() -> BrowserTab { open_tab("/?deal=2") }
+// Sound would move a test to a real browser, where it takes ten times as long.
+pub fn open_game(deal: Int = 2) -> BrowserTab {
+  tab = open_tab("/?deal={deal}")
+  if tab.is_visible("Turn sound off") { tab.click("Turn sound off") }
+  tab
+}
 
 pub fn put(tab: BrowserTab, phrase: Str, story: Str) {
   tab.click(phrase)
