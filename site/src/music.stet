@@ -10,6 +10,7 @@ const ground_hertz = 164.8
 var audio: AudioContext? = none
 
 pub fn wake() {
+  if preferences.is_muted { return }
   if @audio is none and window.supports("AudioContext") { @audio = AudioContext() }
 }
 
