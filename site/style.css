@@ -21,6 +21,10 @@
   background: var(--paper);
 }
 
+@media (max-width: 860px) {
+  :root { --knot: clamp(14px, min(100dvh / 52, 4vw), 24px) }
+}
+
 body { background: none; color: var(--ink) }
 
 /* Each part of a story has its own crayon, on the cards, the threads and the written tale. */

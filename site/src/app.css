@@ -2,7 +2,7 @@ main {
   position: relative;
   isolation: isolate;
   display: grid;
-  grid-template: 1fr auto / minmax(0, 1fr);
+  grid-template: "scene" 1fr "earth" auto / minmax(0, 1fr);
   min-height: 100dvh;
   overflow: clip;
   outline: none;
@@ -32,4 +32,17 @@ h1 { grid-area: title; align-self: start; margin: calc(var(--knot) * .7) 0 0; ro
 .yours, .his { padding-block: calc(var(--knot) * 1.7) 8px }
 .threads { grid-area: threads; display: grid; grid-template-columns: repeat(3, 1fr) }
 
-footer { position: relative; min-height: 104px }
+.earth { grid-area: earth; position: relative; z-index: -1; min-height: 104px }
+footer { grid-area: earth; margin-top: 58px }
+
+/* On a narrow screen, the hands lie below the ground. */
+@media (max-width: 860px) {
+  main { grid-template: "title" "host" "threads" "earth" "yours" "his" "tools" 1fr / minmax(0, 1fr) }
+  .scene { display: contents; --hand: calc(var(--knot) * 8.4) }
+  h1 { display: flex; align-items: center; justify-content: center; gap: 10px; margin-top: 6px; rotate: none }
+  .name { width: calc(var(--knot) * 6.4) }
+  .threads { height: calc(var(--knot) * 21.6); padding-inline: 4px }
+  .earth { min-height: 48px }
+  .yours, .his { padding: 8px 8px 0 }
+  footer { grid-area: tools; margin-top: 16px }
+}

@@ -30,7 +30,8 @@ view Page() {
       </div>
       <div class="his"><Hand player={:anansi}/></div>
     </div>
-    <footer><Ground/><Toolbar/></footer>
+    <div class="earth"><Ground/></div>
+    <footer><Toolbar/></footer>
     if play.phase is :telling(place) {
       <Tale story={play.game.stories[place]} on.close={play.close_tale()}/>
     }

@@ -83,3 +83,16 @@ button[aria-disabled="false"]:hover { rotate: 0deg; scale: 1.03 }
   rotate: -2.5deg;
   scale: 1.07;
 }
+
+@media (max-width: 860px) {
+  .hand { font-size: clamp(10.5px, 3.1vw, 14px) }
+  header { margin-bottom: .5em; padding-block: 0 }
+  ul { grid-template-columns: repeat(4, minmax(0, 1fr)); grid-auto-rows: minmax(44px, auto); gap: .4em }
+  .beginning { grid-column: span 2 }
+  .phrase-card { padding-inline: .3em }
+  .hand .phrase-card[aria-pressed="true"], .playing .phrase-card { rotate: 0deg; scale: 1.02 }
+}
+
+@media (max-width: 560px) {
+  .phrase { font-family: var(--font-sans) }
+}

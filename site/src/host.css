@@ -40,3 +40,13 @@
 p { margin: 0 }
 .prompt { color: var(--you); font-size: .88em; font-weight: bold; line-height: 1.2 }
 .remark { font-family: var(--font-heading); line-height: 1.25 }
+
+@media (max-width: 860px) {
+  .host { height: max(108px, var(--knot) * 6); padding-inline: 8px 2px; column-gap: 8px }
+  .spider { align-self: center; height: auto; margin: 0 }
+  .bubble { padding: .35em .9em .35em .7em; border-radius: var(--hand-cut); font-size: clamp(11px, 3.2vw, 16px) }
+}
+
+@media (max-width: 560px) {
+  .remark { font-family: var(--font-sans); line-height: 1.15 }
+}

@@ -7,7 +7,7 @@ const numbers = ["One", "two", "three", "four", "five", "six", "seven", "eight"]
 pub view Host() {
   live counted = play.count?.counted else 0
 
-  <div class="host">
+  <div class="host" id="host">
     <div class="bubble">
       <p class="remark" role="status">{play.remark.text}</p>
       <p class="prompt">{prompt()}</p>

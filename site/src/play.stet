@@ -43,10 +43,16 @@ task begin {
   carry_on(if @history.has_begun() { remarks.welcome_back } else { remarks.greeting })
 }
 
+// On a phone, the buttons are far enough down the page that Anansi's answer would be missed.
+fn announce(take answer: Remark) {
+  @remark = answer
+  Window.scroll_into_view("host")
+}
+
 // Drops whatever was going on, and goes on from the game as it now stands.
 fn carry_on(take opening: Remark) {
   @held = none
-  @remark = opening
+  announce(opening)
   address.write(@history)
   play_on(none)
 }
@@ -72,7 +78,7 @@ pub fn ask_aso() {
   if @phase != :choosing { return }
   move = best_move(@game, to_the_end) else return
   @held = move.card
-  @remark = remarks.advice(@game, move)
+  announce(remarks.advice(@game, move))
 }
 
 pub fn pick_up(place: Size) {

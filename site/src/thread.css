@@ -1,6 +1,6 @@
 .thread {
   --basket: calc(var(--knot) * 3.2);
-  --cord: max(var(--basket) / 2, 50% - var(--knot) * 1.7);
+  --cord: max(var(--basket) / 2, 50% - var(--knot) * 1.4);
   position: relative;
   font-size: clamp(11.5px, var(--knot) * .6, 21px);
 }
@@ -23,7 +23,7 @@
 .cloud {
   position: absolute;
   bottom: calc(100% + var(--knot) * 1.9);
-  width: calc(var(--knot) * 5.6);
+  width: calc(var(--knot) * 5);
   max-width: none;
   translate: -50%;
 }
@@ -108,3 +108,9 @@
 .inviting .cover { border: 3px dashed #d99a1b; cursor: pointer }
 .inviting .cover:hover { border-style: solid; background: #f7c23c1c }
 .inviting .tally { background: #ffe9a3 }
+
+@media (max-width: 560px) {
+  .thread { --cord: calc(var(--basket) / 2 + 8px) }
+  .words { font-family: var(--font-sans) }
+  .tally { left: 50%; padding-inline: .4em }
+}

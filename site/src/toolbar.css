@@ -5,7 +5,7 @@
   gap: 8px;
   width: min(100%, var(--knot) * 60);
   margin-inline: auto;
-  padding: 58px calc(var(--knot) * .7) 8px;
+  padding: 0 calc(var(--knot) * .7) 8px;
 }
 
 .tools { display: flex; flex-wrap: wrap; justify-content: center; gap: 8px }
@@ -19,4 +19,10 @@ button, select {
   font-weight: bold;
 }
 
+button:disabled { opacity: 1; border-color: #c9a97f; background-color: #f6e7c8; color: #97816a }
 button:enabled:hover { background-color: #ffe9a3 }
+
+@media (max-width: 860px) {
+  .toolbar { justify-content: center }
+  .tools { display: contents }
+}

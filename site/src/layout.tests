@@ -1,0 +1,26 @@
+import test_tabs { css }
+import ./visits { open_game }
+
+with test_tabs
+
+// Deal 3 has the longest thread that there is.
+test "your whole hand and the threads show at once, on a phone, a tablet or a laptop" {
+  set_time_limit(120s)
+  tab = open_game(deal: 3)
+  for (width, height) in [(390, 800), (768, 1024), (1024, 768), (1366, 660)] {
+    tab.resize(width, height)
+    (page, hand) = (tab.bounding_box(css("main")), tab.bounding_box(css(".hand.you")))
+    expect hand.y - page.y + hand.height <= F64(height)
+    expect not tab.overflows_horizontally(css("html"))
+    (bubble, basket) =
+      (tab.bounding_box(css(".bubble")), tab.bounding_box(css("#thread-0 .basket")))
+    expect bubble.y + bubble.height <= basket.y
+  }
+}
+
+test "on a phone, a hint brings Anansi back into view" {
+  tab = open_game()
+  tab.resize(390, 660)
+  tab.click("Hint")
+  expect tab.bounding_box(css(".bubble")).y >= 0.0
+}
