@@ -27,7 +27,20 @@
 
 body { background: none; color: var(--ink) }
 
-/* Each part of a story has its own crayon, on the cards, the threads and the written tale. */
+button:not(.plain), select { border-radius: var(--hand-cut); font-weight: bold }
+
+button:not(.plain, .primary), select {
+  border: 2px solid var(--twine);
+  background-color: var(--sheet);
+  color: var(--ink);
+
+  &:enabled:hover { background-color: #ffe9a3 }
+  &:disabled { opacity: 1; border-color: #c9a97f; background-color: #f6e7c8; color: #97816a }
+}
+
+button.primary { min-height: 40px; padding-inline: 1.3rem; font-size: 1rem }
+
+/* Each part of a story has its own crayon, on the cards and the threads. */
 .beginning { --crayon: #23702f; --wash: #e4f3cf }
 .middle { --crayon: #1c5ca3; --wash: #e2eefb }
 .ending { --crayon: #b0263c; --wash: #fde3da }

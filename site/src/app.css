@@ -30,6 +30,12 @@ h1 { grid-area: title; align-self: start; margin: calc(var(--knot) * .7) 0 0; ro
 .yours { grid-area: yours }
 .his { grid-area: his }
 .yours, .his { padding-block: calc(var(--knot) * 1.7) 8px }
+
+/* The village comes into view as the cards in front of it are played. */
+.village { grid-area: yours; place-self: end center; z-index: -2; width: 80%; transition: opacity 1s; will-change: opacity }
+.village.covered { opacity: 0 }
+.village.mirrored { grid-area: his; width: 66%; scale: -1 1 }
+
 .threads { grid-area: threads; display: grid; grid-template-columns: repeat(3, 1fr) }
 
 .earth { grid-area: earth; position: relative; z-index: -1; min-height: 104px }
@@ -41,6 +47,7 @@ footer { grid-area: earth; margin-top: 58px }
   .scene { display: contents; --hand: calc(var(--knot) * 8.4) }
   h1 { display: flex; align-items: center; justify-content: center; gap: 10px; margin-top: 6px; rotate: none }
   .name { width: calc(var(--knot) * 6.4) }
+  .village { display: none }
   .threads { height: calc(var(--knot) * 21.6); padding-inline: 4px }
   .earth { min-height: 48px }
   .yours, .his { padding: 8px 8px 0 }

@@ -1,12 +1,13 @@
 import ./art/crayon { CrayonFilters }
 import ./art/lettering { Lettering }
-import ./art/scenery { Ground, Sky }
+import ./art/scenery { Ground, Sky, Village }
 import ./hand { Hand }
 import ./host { Host }
 import ./keys
 import ./play
 import ./result { Result }
 import ./rules/game { story_count }
+import ./rules/story { Player }
 import ./tale { Tale }
 import ./thread { Thread }
 import ./toolbar { Toolbar }
@@ -22,6 +23,8 @@ view Page() {
         <Lettering class="motto" text="COUNTS EVERY WORD"/>
       </h1>
       <Host/>
+      <Village class="village" class.covered={play.phase != :over and is_tall(:you)}/>
+      <Village class="village mirrored" class.covered={is_tall(:anansi)}/>
       <div class="yours">
         if play.phase == :over { <Result/> } else { <Hand player={:you}/> }
       </div>
@@ -37,3 +40,6 @@ view Page() {
     }
   </main>
 }
+
+// Whether a hand still reaches down to the village behind it.
+fn is_tall(player: Player) -> Bool { play.game.hands.of(player).size > 6 }

@@ -40,7 +40,7 @@ pub view Help(on.close) {
       </li>
     </ol>
     <p>
-      "Sleepy Anansi never looks at your hand. Crafty Anansi counts three cards ahead, and Legendary Anansi counts to the very end. Even so, every deal can be won."
+      "Sleepy Anansi never thinks about your reply. Crafty Anansi counts three cards ahead, and Legendary Anansi counts to the very end. Even so, every deal can be won."
     </p>
     <shortcuts.Sheet class="wide-only" commands={keys.commands}/>
   </Dialog>

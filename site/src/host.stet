@@ -10,7 +10,14 @@ pub view Host() {
   <div class="host" id="host">
     <div class="bubble">
       <p class="remark" role="status">{play.remark.text}</p>
-      <p class="prompt">{prompt()}</p>
+      <p class="prompt">
+        {prompt()}
+        if play.phase == :choosing
+            and play.held_card is some(card)
+            and play.game.has_room_for(card) {
+          <Legend/>
+        }
+      </p>
     </div>
     <Spider
       class="spider"
@@ -21,17 +28,27 @@ pub view Host() {
   </div>
 }
 
+view Legend() {
+  <span class="legend">
+    " You can land from a "
+    <i class="flag you" role="img" aria-label="star"></i>
+    ", and I can from a "
+    <i class="flag anansi" role="img" aria-label="diamond"></i> "."
+  </span>
+}
+
 // What's going on, or what you can do about it.
 fn prompt() -> Text {
   match play.phase {
     :choosing => match play.held_card {
+      none if not play.history.has_begun() => "You go first. Pick a green beginning from your hand."
       none => "Your turn. Pick a card from your hand."
-      some(card) if play.game.has_room_for(card) => "Now pick a thread to hang it on."
+      some(card) if play.game.has_room_for(card) => "Now pick a thread."
       some(_) => "That card fits nowhere just now. Try another."
     }
     :counting(count) => "{numbers[..count.counted].join(", ")}…"
-    :pondering => "Anansi is counting ahead…"
+    :pondering => "My turn. Let me see…"
     :telling(_) => "A story has landed!"
-    :stuck | :over => "Neither of you can move, so the game is over."
+    :stuck | :over => "Neither of us can move, so the game is over."
   }
 }

@@ -22,7 +22,7 @@ test "Anansi can win too, and a new deal starts afresh" {
   tab.click("Play a new deal")
   expect scores(tab) == ["0 stories kept", "0 stories kept"]
   expect tab.count(css(".phrase")) == 20 and tab.count(css(".told")) == 0
-  expect tab.is_visible("Your turn. Pick a card from your hand.")
+  expect tab.is_visible("You go first. Pick a green beginning from your hand.")
 }
 
 test "after a loss, you can go back to the card that lost it" {

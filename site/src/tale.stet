@@ -1,5 +1,5 @@
 // A story that has landed, written out between the words with which Akan tellers open and close.
-import widgets/dialog { Dialog }
+import widgets/dialog { AlertDialog }
 import ./art/heroes { Basket }
 import ./rules/phrases { hero_of }
 import ./rules/story { Story }
@@ -8,7 +8,8 @@ pub view Tale(story: Story, on.close) {
   live is_yours = story.keeper == :you
   live title = if @is_yours { "You keep this story!" } else { "Anansi keeps this story" }
 
-  <Dialog class="page" aria-label={@title} aria-describedby="tale" on.close={on.close()}>
+  // A click that was meant for your next card mustn't close the tale before it has been read.
+  <AlertDialog class="page" aria-label={@title} aria-describedby="tale" on.close={on.close()}>
     <article class={if @is_yours { "you" } else { "anansi" }}>
       <div class="sunburst"><Basket class="portrait" rider={hero_of(story.cards)}/></div>
       <h2>{@title}</h2>
@@ -26,7 +27,7 @@ pub view Tale(story: Story, on.close) {
         if @is_yours { "Keep it" } else { "Well told, Anansi" }
       </button>
     </article>
-  </Dialog>
+  </AlertDialog>
 }
 
 fn sum(story: Story) -> Text {

@@ -1,4 +1,4 @@
-import test_tabs { css, role, wait }
+import test_tabs { css, wait }
 import ./visits { open_game, scores, take_turn, tallies }
 
 with test_tabs
@@ -9,7 +9,7 @@ test "landing a story writes it out, and Anansi waits until you have read it" {
   take_turn(tab, "lost a race against a rock", "Center")
   take_turn(tab, "panicked", "Center")
   take_turn(tab, "shrugged and sprouted", "Left")
-  expect tab.is_visible(role(:dialog, "You keep this story!"))
+  expect tab.is_visible(css("dialog h2", text: "You keep this story!"))
   expect tab.texts(css("#tale"))
     == ["An impatient tortoise counted every star except the small ones, shrugged and sprouted."]
   expect tab.texts(css(".sum")) == ["3 + 7 + 3 words = 13 knots"]
@@ -25,7 +25,7 @@ test "Anansi keeps a story that you lower onto his ending" {
   tab = open_game()
   take_turn(tab, "An impatient tortoise", "Left")
   take_turn(tab, "lost a race against a rock", "Left")
-  expect tab.is_visible(role(:dialog, "Anansi keeps this story"))
+  expect tab.is_visible(css("dialog h2", text: "Anansi keeps this story"))
   expect tab.texts(css("#tale"))
     == ["An impatient tortoise lost a race against a rock, yawned and became king."]
   tab.press("escape")

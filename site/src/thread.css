@@ -1,6 +1,6 @@
 .thread {
   --basket: calc(var(--knot) * 3.2);
-  --cord: max(var(--basket) / 2, 50% - var(--knot) * 1.4);
+  --cord: max(var(--basket) / 2, min(50% - var(--knot) * 1.4, 100% - var(--knot) * 5.4));
   position: relative;
   font-size: clamp(11.5px, var(--knot) * .6, 21px);
 }
@@ -57,7 +57,7 @@
 
 /* A word sits on its knot as on a ruled line, so the last one stands on the ground. */
 .word { color: var(--crayon); translate: 0 -.45em; text-shadow: 0 0 3px var(--paper), 0 0 5px var(--paper) }
-.word.faint { opacity: .6; font-style: italic }
+.word.faint { opacity: .8; font-style: italic }
 
 .basket {
   position: absolute;

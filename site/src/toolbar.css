@@ -10,17 +10,7 @@
 
 .tools { display: flex; flex-wrap: wrap; justify-content: center; gap: 8px }
 
-button, select {
-  width: auto;
-  border: 2px solid var(--twine);
-  border-radius: var(--hand-cut);
-  background-color: var(--sheet);
-  color: var(--ink);
-  font-weight: bold;
-}
-
-button:disabled { opacity: 1; border-color: #c9a97f; background-color: #f6e7c8; color: #97816a }
-button:enabled:hover { background-color: #ffe9a3 }
+select { width: auto }
 
 @media (max-width: 860px) {
   .toolbar { justify-content: center }

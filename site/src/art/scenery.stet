@@ -45,3 +45,21 @@ pub view Cloud(...svg) {
     />
   </svg>
 }
+
+pub view Village(...svg) {
+  <svg viewBox="0 0 260 150" aria-hidden="true" ...>
+    <g filter="url(#wax)">
+      <path d="M66 150 Q52 100 70 44" stroke="#9a6a35" stroke-width="10"/>
+      <path
+        d="M70 44 Q36 22 14 58 M70 44 Q52 4 26 16 M70 44 Q82 2 110 14 M70 44 Q108 24 126 60 M70 44 Q42 48 40 78 M70 44 Q96 50 98 80"
+        stroke="#4c9a3c"
+        stroke-width="10"
+      />
+      <path class="wall" d="M146 150 V104 H220 V150 H194 V128 Q183 112 172 128 V150Z"/>
+      <path
+        class="thatch"
+        d="M132 108 L183 58 L234 108 Q183 116 132 108Z M183 62 L160 108 M183 62 V110 M183 62 L206 108"
+      />
+    </g>
+  </svg>
+}
