@@ -113,3 +113,16 @@ test "a sum carries the flag of whoever could land from where it leaves the stor
   expect tab.count(css(".tally .flag")) == 1 and tab.count(css("#tally-0 .flag.anansi")) == 1
   expect tab.texts(css(".destination .height")) == ["4", "8"]
 }
+
+test "only the cards that fit somewhere are colored in" {
+  tab = open_game()
+  expect tab.texts(css("button:not(.idle) .phrase")) == ["Auntie Python", "An impatient tortoise"]
+  take_turn(tab, "Auntie Python", "Right")
+  expect tab.texts(css(".idle .part")) == ["ending", "ending", "ending", "ending"]
+}
+
+test "clicking about at random breaks nothing" {
+  set_time_limit(120s)
+  tab = open_game(deal: each(2, 5))
+  tab.run_random_steps(80)
+}

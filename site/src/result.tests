@@ -1,5 +1,5 @@
 import test_tabs { css }
-import ./visits { lose, open_game, said, scores, tallies, win }
+import ./visits { lose, open_game, said, scores, take_turns, tallies, win }
 
 with test_tabs
 
@@ -36,4 +36,19 @@ test "after a loss, you can go back to the card that lost it" {
   expect tallies(tab) == ["Anansi's", "4 knots to go", "13 knots to go"]
   tab.click("Hint")
   expect said(tab).ends_with("Whose side is she on?")
+}
+
+test "one story each is a tie, in a game where you have to miss a turn" {
+  tab = open_game(deal: 4)
+  take_turns(tab, [
+    ("A frog with opinions", "Left"),
+    ("Auntie Python", "Center"),
+    ("married a drum", "Center"),
+    ("panicked", "Left"),
+  ])
+  expect tab.count(css(".hand.you li")) == 6 and tab.count(css(".hand.anansi li")) == 5
+  take_turns(tab, [("overslept", "Right"), ("said sorry and meant it", "Right")])
+  expect tab.texts(css(".result h2, .final")) == ["A tie", "You 1, Anansi 1"]
+  expect tallies(tab) == ["Anansi's", "Hauled up", "Yours!"]
+  expect said(tab).ends_with("We are even, which is how friends should part.")
 }

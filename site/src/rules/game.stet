@@ -38,6 +38,10 @@ pub type Game {
 
 // Anansi always lets his guest go first.
 pub fn Game.new(lengths: Lengths, take hands: Hands) -> Game {
+  claim result.hands == hands
+  claim every story in result.stories { story.cards.is_empty() }
+  claim if can_move(hands.yours, result.stories) { result.turn == :you }
+
   stories = lengths.map(length => Story(length))
   turn = first_able(:you, hands, stories)
   Game { stories, hands, turn }

@@ -4,6 +4,8 @@ import ./card { Card }
 pub type Player = you | anansi
 
 pub fn Player.other(self) -> Player {
+  claim result != self
+
   if self == :you { :anansi } else { :you }
 }
 
