@@ -63,10 +63,21 @@ test "Anansi lifts a leg for each word, as the story passes each knot" {
   wait(700ms)
   expect tab.texts(css(".leg.lifted")) == ["1", "2"] and tab.is_visible("One, two…")
   expect told(tab, 0) == "An impatient"
+  expect (tab.attribute(css("#thread-0 .cord"), "style") else "").contains("--height: 11")
   wait(320ms)
   expect tab.texts(css(".leg.lifted")) == ["1", "2", "3"]
   wait(1s)
   expect tab.count(css(".leg.lifted")) == 0 and tallies(tab)[0] == "10 knots to go"
+}
+
+test "the hands show whose turn it is, and which card is being counted" {
+  tab = open_game()
+  expect tab.texts(css(".active h2")) == ["Your hand"]
+  put(tab, "Auntie Python", "Right")
+  expect tab.texts(css(".playing .phrase")) == ["Auntie Python"]
+  wait(3s)
+  expect tab.texts(css(".active h2")) == ["Anansi's hand"]
+  expect tab.texts(css(".playing .phrase")) == ["fell into the fufu"]
 }
 
 test "hasty clicks don't play a card twice or out of turn" {
