@@ -18,6 +18,7 @@ const pondering_time = 1500ms
 // A card that's being played, and how many of its words Anansi has counted so far.
 pub data Count { player: Player, move: Move, card: Card, counted: Size }
 
+// `stuck` is the pause between the last card and the hauling up.
 pub type Phase = choosing | counting(Count) | pondering | telling(story: Size) | stuck | over
 
 pub var history: History = address.read() else random_deal()
@@ -114,8 +115,7 @@ pub fn close_tale() {
   if @phase is :telling(_) { play_on(none) }
 }
 
-// Plays out your move, if you've made one, and then Anansi's, until there's something for you to
-// do.
+// Plays out your move, if you've made one, and then Anansi's, until it's up to you again.
 action play_on(yours: Move?) {
   restart if running
 
@@ -144,8 +144,7 @@ fn finish() {
   @phase = :over
 }
 
-// The game itself only changes once the last word is counted, so a count can be dropped at any
-// time.
+// The game only changes once the last word is counted, so a count can be dropped at any time.
 fn count_out(player: Player, move: Move) {
   card = copy @game.hands.of(player)[move.card]
   for counted in 0..=card.drop() {
