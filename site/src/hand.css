@@ -12,7 +12,6 @@ header {
   background: var(--sheet);
   color: var(--player);
   white-space: nowrap;
-  transition: background .3s, color .3s;
 }
 
 header.active { background: var(--player); color: #fff }
