@@ -48,6 +48,14 @@ pub proof fn only_words_are_counted(card: Card) {
 
 // The words as they stand in a tale. Something always follows a middle, so it gets a comma.
 pub fn Card.punctuated(self) -> List<Text> {
+  spec last = @words.size - 1
+  claim result.size == @words.size and every i in 0..last { result[i] == @words[i] }
+  claim result[last] == match @part {
+    :beginning => "{@words[last]}"
+    :middle => "{@words[last]},"
+    :ending => "{@words[last]}."
+  }
+
   var words: List<Text> = @words.map(word => "{word}")
   words[words.size - 1].add(match @part {
     :beginning => ""

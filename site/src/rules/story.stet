@@ -75,6 +75,8 @@ pub fn Story.add(edit self, card: Card, player: Player) {
 // The story so far, with a word for each knot that it has passed. Punctuation is all that is added.
 pub fn Story.words(self) -> List<Text> {
   claim result.size == @length - @height
+  claim result == @cards.flat_map(card => card.punctuated())
+  claim every word in result { not word.has(' ') }
 
   var words = List<Text>()
   for i, card in @cards {
@@ -86,4 +88,8 @@ pub fn Story.words(self) -> List<Text> {
   words
 }
 
-pub fn Story.tale(self) -> Text { @words().join(" ") }
+pub fn Story.tale(self) -> Text {
+  claim if @cards.is_empty() { result == "" } else { result.parts(' ') == @words() }
+
+  @words().join(" ")
+}
