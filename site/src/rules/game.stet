@@ -39,6 +39,8 @@ pub type Game {
 // Anansi always lets his guest go first.
 pub fn Game.new(lengths: Lengths, take hands: Hands) -> Game {
   claim result.hands == hands
+  claim result.hands.of(:you) == hands.yours and result.hands.of(:anansi) == hands.his
+  claim result.stories.map(story => story.length) == lengths
   claim every story in result.stories { story.cards.is_empty() }
   claim if can_move(hands.yours, result.stories) { result.turn == :you }
 
@@ -48,6 +50,10 @@ pub fn Game.new(lengths: Lengths, take hands: Hands) -> Game {
 }
 
 fn can_move(hand: [Card], stories: [Story]) -> Bool {
+  claim result == any card in hand {
+    any story in stories { story.takes(card) }
+  }
+
   hand.any(card => stories.any(story => story.takes(card)))
 }
 
@@ -58,7 +64,14 @@ fn first_able(due: Player, hands: Hands, stories: [Story]) -> Player? {
   none
 }
 
+// Whoever has the turn may put any card of their own on any story that takes it.
 pub fn Game.allows(self, move: Move) -> Bool {
+  claim result
+    == (@turn is some(mover)
+      and @hands.of(mover).get(move.card) is some(card)
+      and @stories.get(move.story) is some(story)
+      and story.takes(card))
+
   player = @turn else return false
   hand = @hands.of(player)
   move.card < hand.size and move.story < story_count and @stories[move.story].takes(hand[move.card])
@@ -93,13 +106,22 @@ pub fn Game.play(edit self, move: Move) {
   claim @hands.of(mover) == held[..move.card] + held[move.card + 1..]
   claim @hands.of(mover.other()) == before.hands.of(mover.other())
   claim @stories[move.story].cards == before.stories[move.story].cards + [held[move.card]]
+  claim @stories[move.story].length == before.stories[move.story].length
   claim every i in 0..story_count { i == move.story or @stories[i] == before.stories[i] }
+
+  // The story drops one knot for each word that's printed on the card.
+  claim @stories[move.story].height
+    == before.stories[move.story].height - held[move.card].phrase().parts(' ').size
 
   // An ending wins the story for its player, and a story that is kept can never be taken away.
   claim if held[move.card].part == :ending { @stories[move.story].keeper == mover }
   claim every i in 0..story_count {
     before.stories[i].keeper is none or @stories[i] == before.stories[i]
   }
+
+  // Landing a story scores one, and nothing else changes either score.
+  claim @score(mover) == before.score(mover) + if held[move.card].part == :ending { 1 } else { 0 }
+  claim @score(mover.other()) == before.score(mover.other())
 
   // Nobody loses a turn that they could have used.
   claim if can_move(@hands.of(mover.other()), @stories) { @turn == mover.other() }
@@ -122,10 +144,20 @@ pub fn Game.has_room_for(self, card: Card) -> Bool { @stories.any(story => story
 
 // Whether a player holds an ending that would land a story from this height.
 pub fn Game.has_ending(self, player: Player, height: Int) -> Bool {
+  claim every story: Story {
+    if story.height == height and not story.cards.is_empty() {
+      result == any card in @hands.of(player) { card.part == :ending and story.takes(card) }
+    }
+  }
+
   @hands.of(player).any(card => card.part == :ending and card.drop() == height)
 }
 
-pub fn Game.score(self, player: Player) -> Int { @stories.count(story => story.keeper == player) }
+pub fn Game.score(self, player: Player) -> Int {
+  claim result == @stories.map(story => story.keeper).count_of(player)
+
+  @stories.count(story => story.keeper == player)
+}
 
 // Whoever has kept the most stories, or none for a tie. Unfinished stories count for nobody.
 pub fn Game.leader(self) -> Player? {
