@@ -7,11 +7,27 @@ import ./tactics { can_force_win }
 data Turn { before: Game, move: Move }
 
 pub type History { pub readonly seed: u32, pub readonly game: Game, turns: List<Turn> }
+  // Every game here was really reached: the first was dealt, and a legal move led to each other.
+  claim game_at(@turns, @game, 0) == deal(@seed)
+  claim every i, turn in @turns {
+    turn.before.allows(turn.move) and turn.before.after(turn.move) == game_at(@turns, @game, i + 1)
+  }
 
-pub fn History.new(seed: u32) -> History { History { seed, game: deal(seed), turns: [] } }
+// The game as it stood once this many of the turns had been played.
+spec fn game_at(turns: [Turn], now: Game, played: Int) -> Game {
+  if 0 <= played < turns.size { turns[played].before } else { now }
+}
+
+pub fn History.new(seed: u32) -> History {
+  claim result.seed == seed and not result.has_begun()
+
+  History { seed, game: deal(seed), turns: [] }
+}
 
 pub fn History.play(edit self, move: Move) {
   require @game.allows(move)
+  claim @game == (old @game).after(move)
+  claim @seed == old @seed and @turns == old @turns + [Turn { before: old @game, move }]
 
   @turns.push(Turn { before: @game, move })
   @game.play(move)
@@ -21,6 +37,17 @@ pub fn History.has_begun(self) -> Bool { not @turns.is_empty() }
 
 // Goes back to just before your last card, which takes back Anansi's replies too.
 pub fn History.take_back(edit self) {
+  spec played = old @turns
+  claim @seed == old @seed and @turns.is_prefix_of(played)
+  claim if played.any(turn => turn.before.turn == :you) {
+    @turns.size < played.size
+      and @game == played[@turns.size].before
+      and @game.turn == :you
+      and every i in @turns.size + 1..played.size { played[i].before.turn == :anansi }
+  } else {
+    self == old self
+  }
+
   if @turns.find_last_where(turn => turn.before.turn == :you) is some(last) { @rewind_to(last) }
 }
 
@@ -37,6 +64,8 @@ pub fn History.slipped_card(self) -> Card? {
 }
 
 pub fn History.return_to_slip(edit self) {
+  claim @seed == old @seed and @turns.is_prefix_of(old @turns)
+
   if @slip() is some(turn) { @rewind_to(turn) }
 }
 
