@@ -15,11 +15,22 @@ const endings_each = 4
 // Many shuffles are lost from the start, or so cagey that hardly a story lands. Anansi is too good
 // a host to deal those, so he shuffles again.
 pub fn deal(seed: u32) -> Game {
+  claim can_force_win(result) and is_lively(result)
+  claim is_fresh(result)
+
   var rng = random.new(seed)
   loop {
     game = shuffle(edit rng)
     if is_lively(game) and can_force_win(game) { return game }
   }
+}
+
+// No story has begun, each player holds ten cards, and you go first.
+spec fn is_fresh(game: Game) -> Bool {
+  game.stories.all(story => story.cards.is_empty())
+    and game.hands.yours.size == 10
+    and game.hands.his.size == 10
+    and game.turn == :you
 }
 
 // Whether two crafty players would land most of the stories.
@@ -29,22 +40,34 @@ fn is_lively(take game: Game) -> Bool {
 }
 
 fn shuffle(edit rng: Rng) -> Game {
+  claim is_fresh(result)
+
   var beginnings = List<Card>()
   for hero in rng.sample(Hero.all, 2 * beginnings_each) {
+    invariant every card in beginnings { card.part == :beginning }
+
     beginnings.append(rng.sample(phrases.beginnings(hero), 1))
   }
 
   var hands = Hands { yours: [], his: [] }
   share(beginnings, edit hands)
+  prove beginnings[..2].has(hands.yours[0])
   share(rng.sample(phrases.middles, 2 * middles_each), edit hands)
   share(rng.sample(phrases.endings, 2 * endings_each), edit hands)
 
   lengths = List.filled_by(longest_thread - shortest_thread + 1, i => shortest_thread + i)
-  Game(rng.sample(lengths, story_count), hands)
+  game = Game(rng.sample(lengths, story_count), hands)
+  prove game.stories[0].takes(game.hands.yours[0])
+  game
 }
 
 // Gives each player half of the cards, with the shortest first.
 fn share(cards: [Card], edit hands: Hands) {
+  spec before = old hands
+  claim before.yours.is_prefix_of(hands.yours) and before.his.is_prefix_of(hands.his)
+  claim is_permutation(hands.yours[before.yours.size..], cards[..cards.size / 2])
+  claim is_permutation(hands.his[before.his.size..], cards[cards.size / 2..])
+
   half = cards.size / 2
   hands.yours.append(cards[..half].sorted_by(card => card.drop()))
   hands.his.append(cards[half..].sorted_by(card => card.drop()))
