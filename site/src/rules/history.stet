@@ -2,6 +2,7 @@
 import ./card { Card }
 import ./deal { deal }
 import ./game { Game, Move }
+import ./story { Player }
 import ./tactics { can_force_win }
 
 data Turn { before: Game, move: Move }
@@ -11,6 +12,10 @@ pub type History { pub readonly seed: u32, pub readonly game: Game, turns: List<
   claim game_at(@turns, @game, 0) == deal(@seed)
   claim every i, turn in @turns {
     turn.before.allows(turn.move) and turn.before.after(turn.move) == game_at(@turns, @game, i + 1)
+  }
+  // A notation has just one digit for a card's place.
+  claim every i in 0..=@turns.size {
+    every player: Player { game_at(@turns, @game, i).hands.of(player).size <= 10 }
   }
 
 // The game as it stood once this many of the turns had been played.
@@ -76,23 +81,95 @@ fn History.rewind_to(edit self, turn: Size) {
 
 // Each move is a digit for the card's place in its hand, and a letter for the story, as in "0c2a".
 pub fn History.notation(self) -> Text {
-  @turns.map(turn => "{turn.move.card}{["a", "b", "c"][turn.move.story]}").join("")
+  claim spells(result, @turns)
+
+  var notation = ""
+  for i, turn in @turns {
+    invariant spells(notation, @turns[..i])
+
+    prove game_at(@turns, @game, i) == turn.before and turn.move.card < 10
+    notation.push(u8('0' + turn.move.card))
+    notation.push(u8('a' + turn.move.story))
+  }
+
+  notation
+}
+
+spec fn spells(notation: [u8], turns: [Turn]) -> Bool {
+  notation.size == 2 * turns.size and starts_with_turns(notation, turns)
+}
+
+spec fn starts_with_turns(notation: [u8], turns: [Turn]) -> Bool {
+  notation.size >= 2 * turns.size and every i, turn in turns { spells_move(notation, i, turn.move) }
+}
+
+spec fn spells_move(notation: [u8], turn: Int, move: Move) -> Bool {
+  0 <= turn
+    and 2 * turn + 1 < notation.size
+    and notation[2 * turn] == '0' + move.card
+    and notation[2 * turn + 1] == 'a' + move.story
 }
 
 // Anyone can write a notation, so it's only followed as far as it keeps to the rules.
 pub fn History.replay(seed: u32, notation: Str) -> History {
+  claim result.seed == seed and follows(result, notation)
+
   var history = History(seed)
-  for pair in notation.bytes.chunks(2) {
-    move = read_move(pair) else break
-    if not history.game.allows(move) { break }
+  while read_move(notation, history.turns.size) is some(move) and history.game.allows(move) {
+    invariant history.seed == seed and starts_with_turns(notation, history.turns)
+
     history.play(move)
   }
 
+  prove game_at(history.turns, history.game, history.turns.size) == history.game
   history
 }
 
-fn read_move(pair: [u8]) -> Move? {
-  [digit, letter] = pair else return none
+// The history has the notation's first moves, and no legal one comes next.
+spec fn follows(history: History, notation: [u8]) -> Bool {
+  if not starts_with_turns(notation, history.turns) { return false }
+  every move: Move {
+    not (spells_move(notation, history.turns.size, move) and history.game.allows(move))
+  }
+}
+
+fn read_move(notation: [u8], turn: Size) -> Move? {
+  claim every move: Move {
+    (result == move) == (move.card < 10 and move.story < 3 and spells_move(notation, turn, move))
+  }
+
+  (digit, letter) = (try notation.get(2 * turn), try notation.get(2 * turn + 1))
   if digit is not '0'..='9' or letter is not 'a'..='c' { return none }
   Move { card: digit - '0', story: letter - 'a' }
+}
+
+// Replaying a history's notation, as a reload does, gives back the same game and the same turns.
+pub proof fn replays_exactly(history: History) {
+  claim if History.replay(history.seed, history.notation()) returns replayed { replayed == history }
+
+  if History.replay(history.seed, history.notation()) returns replayed {
+    only_one_follows(history, replayed, history.notation())
+  }
+}
+
+proof fn only_one_follows(written: History, replayed: History, notation: [u8]) {
+  require spells(notation, written.turns)
+  require replayed.seed == written.seed and follows(replayed, notation)
+  claim replayed == written
+
+  played = replayed.turns.size
+  prove every i in 0..played { replayed.turns[i].move == written.turns[i].move }
+  same_moves_same_games(replayed, written, played)
+  if played < written.turns.size {
+    prove spells_move(notation, played, written.turns[played].move)
+  }
+}
+
+proof fn same_moves_same_games(a: History, b: History, played: Int) {
+  require a.seed == b.seed and 0 <= played <= min(a.turns.size, b.turns.size)
+  require every i in 0..played { a.turns[i].move == b.turns[i].move }
+  claim every i in 0..played { a.turns[i] == b.turns[i] }
+  claim game_at(a.turns, a.game, played) == game_at(b.turns, b.game, played)
+
+  if played > 0 { same_moves_same_games(a, b, played - 1) }
 }

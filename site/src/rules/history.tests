@@ -14,6 +14,11 @@ test "a notation is followed up to its first fault" {
   }
 }
 
+test "whatever is added to a notation, the game that it opens is the start of it" (rest: Text) {
+  kept = History.replay(2, "0c2c" + rest).notation()
+  expect kept.starts_with("0c2c") and ("0c2c" + rest).starts_with(kept)
+}
+
 test "taking back returns your last card, and his reply if he has made one" {
   var history = History.replay(2, "0c2c4c")
   history.take_back()
