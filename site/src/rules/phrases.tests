@@ -1,33 +1,57 @@
 // These hold each phrase to the shape that keeps every story grammatical.
-
-const irregular_verbs = "ate became blew fell flew forgot gave grew had hid is kept left lost "
-  + "made meant mistook overslept paid put rode said sat sold taught threw told took went wore"
-
-fn is_verb(word: Str) -> Bool {
-  word.ends_with("ed") or irregular_verbs.split(' ').any(verb => verb == word)
-}
+import ./grammar { is_deed, is_subject }
 
 fn every_card() -> List<Card> { Hero.all.flat_map(beginnings) + middles + endings }
 
-test "a beginning starts the sentence, and names its own hero" {
+test "a beginning is the subject of the sentence, and names its own hero" {
   for hero in Hero.all {
     for card in beginnings(hero) {
       expect card.words[0][0] is 'A'..='Z' and not card.words.has("and")
+      expect is_subject(card.words)
       expect hero_of([card]) == hero
     }
   }
 }
 
-test "a middle starts with a verb, and leaves the list of deeds open" {
-  for card in middles { expect is_verb(card.words[0]) and not card.words.has("and") }
+test "a middle is one deed, and leaves the list of deeds open" {
+  words = each(middles).words
+  expect is_deed(words) and not words.has("and")
 }
 
 test "an ending is two deeds joined by one and" {
-  for card in endings {
-    expect card.words.count(word => word == "and") == 1
-    joint = card.words.find("and") else panic("there is one")
-    expect is_verb(card.words[0]) and is_verb(card.words[joint + 1])
-  }
+  words = each(endings).words
+  expect words.count(word => word == "and") == 1
+  joint = words.find("and") else panic("there is one")
+  expect is_deed(words[..joint]) and is_deed(words[joint + 1..])
+}
+
+test "the grammar refuses what isn't a subject" {
+  phrase = each(
+    "A crocodile had lovely manners",
+    "A crocodile with",
+    "A impatient tortoise",
+    "An yam",
+    "A very elephant",
+    "A goat of fixed address",
+    "A python with a feet",
+  )
+  expect not is_subject(Card(:beginning, phrase).words)
+}
+
+test "the grammar refuses what isn't a deed" {
+  phrase = each(
+    "sneeze",
+    "borrowed",
+    "borrowed the",
+    "borrowed moon",
+    "sneezed the moon",
+    "sneezed panicked",
+    "sat on",
+    "argued with a echo",
+    "the moon fell",
+    "danced until the stars",
+  )
+  expect not is_deed(Card(:middle, phrase).words)
 }
 
 test "only a beginning starts with a capital" {
