@@ -1,4 +1,4 @@
-import test_tabs { css, wait }
+import test_tabs { becomes_true, css, wait }
 import ./visits { open_game, put, said, take_turn, tallies, told }
 
 with test_tabs
@@ -68,6 +68,23 @@ test "Anansi lifts a leg for each word, as the story passes each knot" {
   expect tab.texts(css(".leg.lifted")) == ["1", "2", "3"]
   wait(1s)
   expect tab.count(css(".leg.lifted")) == 0 and tallies(tab)[0] == "10 knots to go"
+}
+
+test "he counts aloud in order, as far as his eighth leg" {
+  tab = open_game()
+  tab.type("Anansi's mood", "Sleepy Anansi")
+  put(tab, "Auntie Python", "Right")
+  longest = css(".playing .phrase", text: "climbed the tallest palm for no good reason")
+  expect becomes_true(10s, () => tab.is_visible(longest))
+  wait(160ms)
+  numbers = ["One", "two", "three", "four", "five", "six", "seven", "eight"]
+  for counted in 1..=8 {
+    wait(320ms)
+    expect tab.texts(css(".prompt")) == ["{numbers[..counted].join(", ")}…"]
+    expect tab.texts(css(".leg.lifted")).join("") == "12345678"[..counted]
+    expect tab.count(css("#thread-2 .told")) == 2 + counted
+    expect tab.count(css("#thread-2 .knot.passed")) == 2 + counted
+  }
 }
 
 test "the hands show whose turn it is, and which card is being counted" {

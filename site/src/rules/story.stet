@@ -42,6 +42,17 @@ pub fn Story.new(length: Int) -> Story {
 }
 
 pub fn Story.misfit(self, card: Card) -> Misfit? {
+  // Anansi gives this as his reason, so it has to be true.
+  claim match result {
+    some(:already_kept) => @height == 0
+    some(:not_begun) => @height == @length and card.part != :beginning
+    some(:already_begun) => not @cards.is_empty() and card.part == :beginning
+    some(:below_ground) => @height - card.words.size < 0
+    some(:needs_ending) => @height - card.words.size == 0 and card.part != :ending
+    some(:falls_short) => @height - card.words.size > 0 and card.part == :ending
+    none => true
+  }
+
   if @keeper is not none { return :already_kept }
   if @cards.is_empty() and card.part != :beginning { return :not_begun }
   if not @cards.is_empty() and card.part == :beginning { return :already_begun }
