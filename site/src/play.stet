@@ -37,6 +37,17 @@ pub live can_pick = @game.turn is not none and @count?.player != :you
 pub live can_take_back = @history.has_begun() or @count is not none
 pub live held_card: Card? = @held.map(place => @game.hands.yours[place])
 
+// Whatever interrupts a turn, the card being counted is a legal one of the player whose turn it is.
+tested claim if @count is some(count) {
+  @game.turn == count.player
+    and @game.allows(count.move)
+    and @game.hands.of(count.player)[count.move.card] == count.card
+}
+
+// Nothing is hauled up while someone can move, and only a story that has landed is written out.
+tested claim if @phase is :stuck | :over { @game.turn is none }
+tested claim if @phase is :telling(place) { @game.stories[place].height == 0 }
+
 fn random_deal() -> History { History(u32(Random.below(deal_count))) }
 
 // A game from the address may be at any point, such as the middle of Anansi's turn.

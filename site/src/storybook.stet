@@ -13,6 +13,8 @@ live book = storage.slot("storybook", List<Entry>())
 
 // Landing the same tale again, as after Take back, doesn't add it twice.
 pub fn keep(story: Story) {
+  proved require story.keeper == :you
+
   entry = Entry { hero: hero_of(story.cards), tale: story.tale() }
   @book.change(entries => if not entries.has(entry) { entries.push(entry) })
 }

@@ -30,3 +30,19 @@ test "Anansi's stories aren't yours to keep" {
     "An ambitious yam fell into the fufu, invented trousers, taught the mosquitoes opera, panicked, shrugged and sprouted.",
   ]
 }
+
+test "two tabs that are open at once both add to the storybook" {
+  (first, second) = (open_game(), open_game())
+  win(first)
+  lose(second)
+  expect read_book(first).map(tale => tale.words().list()[..2].join(" "))
+    == ["An ambitious", "Somebody's goat", "An impatient"]
+  expect read_book(second) == read_book(first)
+}
+
+test "a game can be won though the browser can save nothing more" {
+  tab = open_game()
+  tab.set_storage_full(true)
+  win(tab)
+  expect tab.texts(css(".final")) == ["You 2, Anansi 0"]
+}

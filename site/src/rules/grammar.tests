@@ -105,7 +105,8 @@ pub fn is_deed(words: [Word]) -> Bool {
     ["blew", "out", ..] => is_thing(words[2..])
     ["forgot", "to", "invite", ..] => is_thing(words[3..])
     ["taught", ..] => is_pair(words[1..], is_thing, is_thing)
-    ["put", ..] => is_pair(words[1..], is_thing, rest => rest is ["on", ..] and is_detail(rest[1..]))
+    ["put", ..] =>
+      is_pair(words[1..], is_thing, rest => rest is ["on", ..] and is_detail(rest[1..]))
     [verb, ..] => (is_in(verb, verbs_alone) and is_detail(words[1..]))
       or (is_in(verb, verbs_with_object) and is_pair(words[1..], is_thing, is_detail))
   }
