@@ -1,5 +1,6 @@
 // Shuffling and dealing. The same seed always gives the same deal.
 import random { Rng }
+import ./best_play { is_sure_win }
 import ./card { Card }
 import ./game { Game, Hands, story_count }
 import ./phrases { Hero }
@@ -15,7 +16,7 @@ const endings_each = 4
 // Many shuffles are lost from the start, or so cagey that hardly a story lands. Anansi is too good
 // a host to deal those, so he shuffles again.
 pub fn deal(seed: u32) -> Game {
-  claim can_force_win(result) and is_lively(result)
+  claim is_sure_win(result) and is_lively(result)
   claim is_fresh(result)
 
   var rng = random.new(seed)

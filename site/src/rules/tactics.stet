@@ -1,7 +1,10 @@
 // How Anansi chooses a card.
+import ./best_play {
+  a_best_move, is_sure_win, no_move_does_better, one_move_does_as_well, true_lead,
+}
 import ./game { Game, Move }
 import ./lookahead { lead, to_the_end }
-import ./story { Story }
+import ./story { Player, Story }
 
 // `foresight` is how many cards he counts ahead, starting with his own.
 pub table Mood | label: Str  | foresight: Int {
@@ -17,12 +20,23 @@ pub fn best_move(game: Game, foresight: Int) -> Move? {
   claim if result is some(move) { game.allows(move) }
   claim (result is none) == (game.turn is none)
 
+  // As far as he counts, no other move would leave him further ahead.
+  claim if result is some(move) and game.turn is some(mover) {
+    true_lead(game.after(move), mover, foresight - 1) == true_lead(game, mover, foresight)
+  }
+
   player = try game.turn
-  game.moves().max_by(move => {
-    next = game.after(move)
-    wasted = next.stories.count(story => is_stranded(next, story))
-    (lead(next, player, foresight - 1), -wasted, game.hands.of(player)[move.card].drop())
-  })
+  best = try game.moves().max_by(move => merit(game, player, move, foresight))
+  proof no_move_does_better(game, player, foresight, best)
+  proof one_move_does_as_well(game, player, foresight)
+  prove game.moves().has(a_best_move(game, player, foresight))
+  best
+}
+
+fn merit(game: Game, player: Player, move: Move, foresight: Int) -> (Int, Int, Int) {
+  next = game.after(move)
+  wasted = next.stories.count(story => is_stranded(next, story))
+  (lead(next, player, foresight - 1), -wasted, game.hands.of(player)[move.card].drop())
 }
 
 // Whether a story hangs too low for any ending that either player still holds.
@@ -33,4 +47,8 @@ pub fn is_stranded(game: Game, story: Story) -> Bool {
 }
 
 // Whether you can be sure of keeping the most stories, however well Anansi plays.
-pub fn can_force_win(game: Game) -> Bool { lead(game, :you, to_the_end) > 0 }
+pub fn can_force_win(game: Game) -> Bool {
+  claim result == is_sure_win(game)
+
+  lead(game, :you, to_the_end) > 0
+}
