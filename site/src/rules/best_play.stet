@@ -242,7 +242,7 @@ pub proof fn one_move_does_as_well(game: Game, mover: Player, turns: Int) {
 
 pub spec fn is_sure_win(game: Game) -> Bool { true_lead(game, :you, cards_held(game)) > 0 }
 
-spec fn cards_held(game: Game) -> Int { game.hands.yours.size + game.hands.his.size }
+pub spec fn cards_held(game: Game) -> Int { game.hands.yours.size + game.hands.his.size }
 
 // A sure win is what it sounds like. Once the game is over, you have won. Until then, no move of
 // Anansi's takes it away, and no move of yours creates it.

@@ -1,4 +1,5 @@
 // A game with the moves that led to it, so that they can be taken back or written down.
+import ./best_play { a_sure_win_is_sure, is_sure_win }
 import ./card { Card }
 import ./deal { deal }
 import ./game { Game, Move }
@@ -9,9 +10,11 @@ data Turn { before: Game, move: Move }
 
 pub type History { pub readonly seed: u32, pub readonly game: Game, turns: List<Turn> }
   // Every game here was really reached: the first was dealt, and a legal move led to each other.
-  claim game_at(@turns, @game, 0) == deal(@seed)
+  claim game_at(@turns, @game, 0) == deal(@seed) and is_sure_win(game_at(@turns, @game, 0))
   claim every i, turn in @turns {
-    turn.before.allows(turn.move) and turn.before.after(turn.move) == game_at(@turns, @game, i + 1)
+    turn.before.allows(turn.move)
+      and turn.before.after(turn.move) returns _
+      and turn.before.after(turn.move) == game_at(@turns, @game, i + 1)
   }
   // A notation has just one digit for a card's place.
   claim every i in 0..=@turns.size {
@@ -58,18 +61,44 @@ pub fn History.take_back(edit self) {
 
 // The last turn on which you had a sure win and let it go, unless you have one now.
 fn History.slip(self) -> Size? {
+  claim (result is none) == is_sure_win(@game)
+  claim if result is some(slip) { is_slip(self, slip) }
+
   if can_force_win(@game) { return none }
-  @turns.find_last_where(turn => can_force_win(turn.before))
+  for i, turn in reverse @turns {
+    invariant every later in i..=@turns.size { not is_sure_win(game_at(@turns, @game, later)) }
+
+    proof a_sure_win_is_sure(turn.before, turn.move)
+    prove not is_sure_win(game_at(@turns, @game, i + 1))
+    if can_force_win(turn.before) { return i }
+  }
+
+  none
 }
 
 // That turn was yours, since a win that Anansi could undo wouldn't have been sure.
+spec fn is_slip(history: History, slip: Int) -> Bool {
+  History { turns, game, .. } = history
+  0 <= slip < turns.size
+    and turns[slip].before.turn == :you
+    and is_sure_win(turns[slip].before)
+    and every later in slip + 1..=turns.size { not is_sure_win(game_at(turns, game, later)) }
+}
+
 pub fn History.slipped_card(self) -> Card? {
+  claim (result is none) == is_sure_win(@game)
+  claim every slip, turn in @turns {
+    if is_slip(self, slip) { result == turn.before.hands.yours.get(turn.move.card) }
+  }
+
   turn = @turns[try @slip()]
   turn.before.hands.yours[turn.move.card]
 }
 
 pub fn History.return_to_slip(edit self) {
   claim @seed == old @seed and @turns.is_prefix_of(old @turns)
+  claim is_sure_win(@game)
+  claim if is_sure_win(old @game) { self == old self } else { is_slip(old self, @turns.size) }
 
   if @slip() is some(turn) { @rewind_to(turn) }
 }

@@ -1,6 +1,6 @@
 // How Anansi chooses a card.
 import ./best_play {
-  a_best_move, is_sure_win, no_move_does_better, one_move_does_as_well, true_lead,
+  a_best_move, cards_held, is_sure_win, no_move_does_better, one_move_does_as_well, true_lead,
 }
 import ./game { Game, Move }
 import ./lookahead { lead, to_the_end }
@@ -23,6 +23,11 @@ pub fn best_move(game: Game, foresight: Int) -> Move? {
   // As far as he counts, no other move would leave him further ahead.
   claim if result is some(move) and game.turn is some(mover) {
     true_lead(game.after(move), mover, foresight - 1) == true_lead(game, mover, foresight)
+  }
+
+  // So the hint never lets a sure win go, and legendary Anansi never gives you one.
+  claim if result is some(move) and foresight >= cards_held(game) {
+    is_sure_win(game.after(move)) == is_sure_win(game)
   }
 
   player = try game.turn

@@ -39,3 +39,8 @@ test "a story is stranded once it's below the shortest ending" {
   expect not is_stranded(level, level.stories[0])
   expect is_stranded(below, below.stories[0])
 }
+
+test "he counts one card ahead, three, or past all twenty" {
+  expect Mood.sleepy.foresight == 1 and Mood.crafty.foresight == 3
+  expect Mood.legendary.foresight >= 20 and to_the_end >= 20
+}
