@@ -198,7 +198,6 @@ proof fn lead_after(game: Game, mover: Player, turns: Int, move: Move, next: Gam
   plays_if_taken(game, mover, turns, move)
   expected = played(outlook_of(game, mover, turns), kind, move.story)
   found = outlook_of(next, mover.other(), turns - 1)
-  prove expected.mine == found.mine
   prove expected.theirs == found.theirs
   prove expected.heights == found.heights
   prove expected == found

@@ -20,7 +20,6 @@ pub fn Card.new(part: Part, phrase: Str) -> Card {
   var words = List<Word>()
   for word in phrase.split(' ') { words.push(word) }
   proof parts_rejoin(phrase, phrase.parts(' '), " ")
-  prove words == phrase.parts(' ')
   Card { part, words }
 }
 

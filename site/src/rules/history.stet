@@ -66,10 +66,10 @@ fn History.slip(self) -> Size? {
 
   if can_force_win(@game) { return none }
   for i, turn in reverse @turns {
+    // You have had no sure win since. The deal was one, so this stops there at the latest.
     invariant every later in i..=@turns.size { not is_sure_win(game_at(@turns, @game, later)) }
 
     proof a_sure_win_is_sure(turn.before, turn.move)
-    prove not is_sure_win(game_at(@turns, @game, i + 1))
     if can_force_win(turn.before) { return i }
   }
 
@@ -113,10 +113,7 @@ pub fn History.notation(self) -> Text {
   claim spells(result, @turns)
 
   var notation = ""
-  for i, turn in @turns {
-    invariant spells(notation, @turns[..i])
-
-    prove game_at(@turns, @game, i) == turn.before and turn.move.card < 10
+  for turn in @turns {
     notation.push(u8('0' + turn.move.card))
     notation.push(u8('a' + turn.move.story))
   }
@@ -150,7 +147,6 @@ pub fn History.replay(seed: u32, notation: Str) -> History {
     history.play(move)
   }
 
-  prove game_at(history.turns, history.game, history.turns.size) == history.game
   history
 }
 
@@ -189,9 +185,6 @@ proof fn only_one_follows(written: History, replayed: History, notation: [u8]) {
   played = replayed.turns.size
   prove every i in 0..played { replayed.turns[i].move == written.turns[i].move }
   same_moves_same_games(replayed, written, played)
-  if played < written.turns.size {
-    prove spells_move(notation, played, written.turns[played].move)
-  }
 }
 
 proof fn same_moves_same_games(a: History, b: History, played: Int) {

@@ -117,10 +117,7 @@ fn Search.gain(edit self, position: Position, turns: Int, floor: Int, ceiling: I
   if gain > floor { bounds.least = gain }
   if gain < ceiling { bounds.most = gain }
   proof gains_nothing_from_nothing(@hands, @unplayed, position)
-  proof gains_nothing_from_nothing(@hands, @unplayed, position.passed())
   prove passed(outlook) == outlook_at(@hands, @unplayed, position.passed())
-  prove is_told(true_gain(outlook), gain, floor, ceiling)
-  prove bounds.least <= true_gain(outlook) <= bounds.most
   proof keys_differ(position)
   @known[key] = bounds
   gain

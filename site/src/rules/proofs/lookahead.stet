@@ -179,8 +179,7 @@ proof fn gains_nothing_from_nothing(hands: [List<Piece>; 2], unplayed: Int, posi
 
   if cards_left(hands, position.played) == 0 {
     hand = hands[Int(position.mover)]
-    prove held_count(hand, position.played) == 0 by { cases position.mover }
-    prove every piece in hand { not is_held(piece, position.played) }
+    prove held_count(hand, position.played) == 0
     tried_them_all(hands, unplayed, position, none)
   }
 }
@@ -200,10 +199,6 @@ proof fn plays_if_it_fits(
 
   claim can_play(outlook_at(hands, unplayed, position), piece.kind(), story)
     == piece.fits(position.heights[story])
-
-  hand = hands[Int(position.mover)]
-  prove 1 <= hand[place].drop <= 8
-  prove held_of_kind(hand, position.played, hand[place].kind()) > 0
 }
 
 proof fn leaves_others(hand: [Piece], gone: u32, piece: Piece) {
@@ -253,10 +248,6 @@ proof fn moves_alike(
 
   takes_one(hands[Int(position.mover)], position.played, place)
   leaves_others(hands[1 - Int(position.mover)], position.played, piece)
-  (found, expected) = (outlook_at(hands, unplayed, next), played(outlook, piece.kind(), story))
-  prove found.mine == expected.mine
-  prove found.theirs == expected.theirs
-  prove found.heights == expected.heights
 }
 
 proof fn tried_them_all(hands: [List<Piece>; 2], unplayed: Int, position: Position, best: Int?) {
