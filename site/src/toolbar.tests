@@ -1,4 +1,6 @@
 import test_tabs { css, open_tab, wait }
+import ./rules/history { History }
+import ./rules/tactics { best_move }
 import ./visits { open_game, put, said, scores, take_turn, take_turns, tallies, told, win }
 
 with test_tabs
@@ -64,6 +66,34 @@ test "his mood changes how he plays, and is remembered" {
   tab.reload()
   take_turn(tab, "Auntie Python", "Right")
   expect told(tab, 2) == "Auntie Python climbed the tallest palm for no good reason,"
+}
+
+test "he counts as far ahead as his mood says" {
+  var replies = Set<Text>()
+  for (mood, cards_ahead) in [("Sleepy", 1), ("Crafty", 3), ("Legendary", 20)] {
+    var expected = History.replay(23, "0a")
+    expected.play(best_move(expected.game, cards_ahead) else panic("he has a beginning"))
+    replies.add(expected.notation())
+
+    tab = open_game()
+    tab.type("Anansi's mood", "{mood} Anansi")
+    tab.visit("/?deal=23&moves=0a")
+    wait(30s)
+    expect tab.address() == "/?deal=23&moves={expected.notation()}"
+  }
+
+  expect replies.size == 3
+}
+
+test "Aso counts to the end, whatever his mood" {
+  game = History(23).game
+  best = best_move(game, 20) else panic("you have a beginning")
+  expect best_move(game, 1)?.card != best.card and best_move(game, 3)?.card != best.card
+
+  tab = open_game(deal: 23)
+  tab.type("Anansi's mood", each("Sleepy Anansi", "Crafty Anansi"))
+  tab.click("Hint")
+  expect tab.texts(css("[aria-pressed=true] .phrase")) == [game.hands.yours[best.card].phrase()]
 }
 
 test "doing as Aso says beats even the legendary Anansi" {
