@@ -46,3 +46,27 @@ test "a game can be won though the browser can save nothing more" {
   win(tab)
   expect tab.texts(css(".final")) == ["You 2, Anansi 0"]
 }
+
+// A browser that's killed can lose its last minute of local storage, so this loses all of it.
+fn crash(tab: BrowserTab) {
+  for key in tab.stored_keys(:local) { tab.store(:local, key, none, is_heard: false) }
+  tab.reload()
+  tab.click("Turn sound off")
+}
+
+test "a story that you have just landed outlasts a crash" {
+  tab = open_game()
+  win(tab)
+  crash(tab)
+  expect read_book(tab).size == 2
+}
+
+test "a story that can't be read, as one from a later version, takes no other with it" {
+  tab = open_game()
+  win(tab)
+  [goat, _] = read_book(tab) else panic("a win has two stories")
+  saved = tab.stored(:local, "storybook") else panic("they were saved")
+  tab.store(:local, "storybook", saved.replace(`"tortoise"`, `"lion"`))
+  tab.reload()
+  expect read_book(tab) == [goat]
+}
