@@ -1,5 +1,7 @@
-import test_tabs { BrowserTab, css }
-import ./visits { lose, open_game, take_turns, win }
+import random
+import test_tabs { BrowserTab, css, wait }
+import ./rules/tactics { best_move }
+import ./visits { game_in, lose, open_game, take_turn, take_turns, turn_for, win }
 
 with test_tabs
 
@@ -69,4 +71,32 @@ test "a story that can't be read, as one from a later version, takes no other wi
   tab.store(:local, "storybook", saved.replace(`"tortoise"`, `"lion"`))
   tab.reload()
   expect read_book(tab) == [goat]
+}
+
+test "whatever happens between landings, the book has just your stories, newest first" {
+  set_time_limit(120s)
+  var rng = random.new(each(0..4)), landed = List<Text>()
+  tab = open_game()
+  for _ in 0..3 {
+    tab.visit("/?deal={rng.below(100_000)}")
+    while best_move(game_in(tab), 20) is some(move) {
+      (phrase, story) = turn_for(game_in(tab), move)
+      take_turn(tab, phrase, story)
+      while tab.is_visible(css("#tale")) {
+        tale = tab.texts(css("#tale")).join("")
+        if tab.is_visible("Keep it") and not landed.has(tale) { landed.insert(0, tale) }
+        match rng.below(3) {
+          0 => crash(tab)
+          1 => tab.reload()
+          else => tab.press("escape")
+        }
+
+        if rng.below(4) == 0 { tab.click("Take back") }
+        expect read_book(tab) == landed
+        wait(30s)
+      }
+    }
+  }
+
+  expect landed.size >= 3
 }

@@ -1,5 +1,7 @@
 // Steps that the page tests share. They play deal 2, whose threads have 13, 17 and 15 knots.
 import test_tabs { BrowserTab, css, open_tab, wait }
+import ./rules/game { Game, Move }
+import ./rules/history { History }
 
 // Sound would move a test to a real browser, where it takes ten times as long.
 pub fn open_game(deal: Int = 2) -> BrowserTab {
@@ -11,6 +13,18 @@ pub fn open_game(deal: Int = 2) -> BrowserTab {
 pub fn put(tab: BrowserTab, phrase: Str, story: Str) {
   tab.click(phrase)
   tab.click("{story} story")
+}
+
+// The game as the tab's address has it.
+pub fn game_in(tab: BrowserTab) -> Game {
+  (start, moves) = tab.address().cut_text("&moves=")
+  deal = start.strip_prefix("/?deal=")?.to_int() else panic("the address has a deal")
+  History.replay(u32(deal), moves else "").game
+}
+
+// A move of yours, as the card and the thread to press.
+pub fn turn_for(game: Game, move: Move) -> (Text, Text) {
+  (game.hands.yours[move.card].phrase(), ["Left", "Center", "Right"][move.story])
 }
 
 // Plays a card, and waits for whatever Anansi does next.
