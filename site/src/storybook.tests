@@ -1,5 +1,5 @@
 import random
-import test_tabs { BrowserTab, css, wait }
+import test_tabs { BrowserTab, css, role, wait }
 import ./rules/tactics { best_move }
 import ./visits { game_in, lose, open_game, take_turn, take_turns, turn_for, win }
 
@@ -47,6 +47,19 @@ test "a game can be won though the browser can save nothing more" {
   tab.set_storage_full(true)
   win(tab)
   expect tab.texts(css(".final")) == ["You 2, Anansi 0"]
+  expect read_book(tab).size == 2
+}
+
+test "you're told of a story that couldn't be saved, and it's saved once there's room" {
+  tab = open_game()
+  tab.set_storage_full(true)
+  lose(tab)
+  expect tab.has_text(role(:alert), "couldn't be saved")
+  tab.set_storage_full(false)
+  while tab.is_enabled("Take back") { tab.click("Take back") }
+  win(tab)
+  tab.reload()
+  expect read_book(tab).size == 3
 }
 
 // A browser that's killed can lose its last minute of local storage, so this loses all of it.
@@ -66,11 +79,27 @@ test "a story that you have just landed outlasts a crash" {
 test "a story that can't be read, as one from a later version, takes no other with it" {
   tab = open_game()
   win(tab)
-  [goat, _] = read_book(tab) else panic("a win has two stories")
-  saved = tab.stored(:local, "storybook") else panic("they were saved")
-  tab.store(:local, "storybook", saved.replace(`"tortoise"`, `"lion"`))
+  [goat, tortoise] = read_book(tab) else panic("a win has two stories")
+  saved = tab.stored_file("tales/{tortoise}") else panic("it was saved")
+  tab.store_file("tales/{tortoise}", saved.text().replace(`"tortoise"`, `"lion"`).bytes)
   tab.reload()
   expect read_book(tab) == [goat]
+}
+
+test "the stories that an earlier version saved are still there, once each" {
+  yam = "A yam bowed and vanished."
+  tortoise =
+    "An impatient tortoise counted every star except the small ones, shrugged and sprouted."
+  tab = open_game()
+  entries = [Entry { hero: :yam, tale: yam }, Entry { hero: :tortoise, tale: tortoise }]
+  tab.store(:local, "storybook", json.encode(entries))
+  tab.reload()
+  expect read_book(tab) == [tortoise, yam]
+  win(tab)
+  expect read_book(tab)[1..] == [tortoise, yam]
+  tab.click("Storybook")
+  expect tab.attribute(css("dialog li:first-child .hero"), "data-hero") == "goat"
+  expect tab.attribute(css("dialog li:last-child .hero"), "data-hero") == "yam"
 }
 
 test "whatever happens between landings, the book has just your stories, newest first" {
@@ -79,8 +108,9 @@ test "whatever happens between landings, the book has just your stories, newest 
   tab = open_game()
   for _ in 0..3 {
     tab.visit("/?deal={rng.below(100_000)}")
-    while best_move(game_in(tab), 20) is some(move) {
-      (phrase, story) = turn_for(game_in(tab), move)
+    while not tab.is_visible(css(".result")) {
+      game = game_in(tab)
+      (phrase, story) = turn_for(game, best_move(game, 20) else panic("it's your turn"))
       take_turn(tab, phrase, story)
       while tab.is_visible(css("#tale")) {
         tale = tab.texts(css("#tale")).join("")
