@@ -1,4 +1,4 @@
-import test_tabs { css }
+import test_tabs { becomes_true, css }
 import ./visits { lose, open_game, said, scores, take_turns, tallies, win }
 
 with test_tabs
@@ -51,4 +51,15 @@ test "one story each is a tie, in a game where you have to miss a turn" {
   expect tab.texts(css(".result h2, .final")) == ["A tie", "You 1, Anansi 1"]
   expect tallies(tab) == ["Anansi's", "Hauled up", "Yours!"]
   expect said(tab).ends_with("We are even, which is how friends should part.")
+}
+
+test "a key that was meant for Take back doesn't throw the game away" {
+  tab = open_game()
+  lose(tab)
+  finished = tab.address()
+  tab.reload()
+  tab.focus("Take back")
+  expect becomes_true(30s, () => tab.is_visible(css(".result")))
+  tab.press("enter")
+  expect finished.starts_with(tab.address())
 }

@@ -1,5 +1,5 @@
-import test_tabs { css, wait }
-import ./visits { open_game, scores, take_turn, tallies }
+import test_tabs { becomes_true, css, wait }
+import ./visits { open_game, put, scores, take_turn, tallies }
 
 with test_tabs
 
@@ -32,4 +32,17 @@ test "Anansi keeps a story that you lower onto his ending" {
   expect scores(tab) == ["0 stories kept", "1 story kept"]
   expect tallies(tab)[0] == "Anansi's"
   expect tab.is_visible("Your turn. Pick a card from your hand.")
+}
+
+test "a key that was meant for your next card doesn't close his tale" {
+  tab = open_game()
+  take_turn(tab, "An impatient tortoise", "Left")
+  put(tab, "lost a race against a rock", "Left")
+  tab.focus("panicked")
+  expect becomes_true(30s, () => tab.is_visible(css("#tale")))
+  tab.press(each("enter", "space"))
+  expect tab.is_visible(css("#tale"))
+  tab.press("tab")
+  tab.press("enter")
+  expect not tab.is_visible(css("#tale")) and tab.is_focused("panicked")
 }
