@@ -1,5 +1,6 @@
-import test_tabs { css, wait }
-import ./visits { open_game, take_turn, tallies, told }
+import random
+import test_tabs { BrowserTab, css, wait }
+import ./visits { game_in, open_game, take_turn, tallies, told }
 
 with test_tabs
 
@@ -13,6 +14,37 @@ test "a turn can be played from the keyboard" {
   wait(30s)
   expect tallies(tab) == ["13 knots to go", "17 knots to go", "9 knots to go"]
   expect tab.is_focused(css(".hand.you"))
+}
+
+// Waits for the game, and then presses keys without having chosen anything to press.
+fn expect_stray_keys_to_do_nothing(tab: BrowserTab) {
+  wait(60s)
+  before = tab.screen()
+  for key in ["enter", "space"] {
+    tab.press(key)
+    expect tab.screen() == before
+  }
+}
+
+test "in a whole game by keyboard, nothing that appears by itself is pressed by a stray key" {
+  set_time_limit(120s)
+  var rng = random.new(each(0..4))
+  tab = open_game(deal: rng.below(100_000))
+  while not tab.is_visible(css(".result")) {
+    if tab.is_visible(css("#tale")) {
+      tab.press("escape")
+    } else {
+      game = game_in(tab)
+      move = rng.choice(game.moves()) else panic("it's your turn")
+      tab.press_in(game.hands.yours[move.card].phrase(), "enter")
+      tab.press("{move.story + 1}")
+    }
+
+    expect_stray_keys_to_do_nothing(tab)
+  }
+
+  tab.press("tab")
+  expect tab.is_focused(css(".result button:first-of-type"))
 }
 
 test "a card can be dragged to a thread, even if it was picked up already" {
