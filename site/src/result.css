@@ -4,6 +4,7 @@
   padding: 1.2rem 1rem;
   border: 3px solid var(--player, var(--twine));
   border-radius: var(--hand-cut);
+  outline: none;
   background: var(--sheet);
   box-shadow: 2px 5px 0 #33231f30;
   text-align: center;

@@ -13,11 +13,14 @@ pub view Result() {
   live winner = play.game.leader()
   live slip = play.history.slipped_card()
 
+  // The focus doesn't go to a button, where a key that was meant for another would press it.
   <section
     class="result"
     class.you={@winner == :you}
     class.anansi={@winner == :anansi}
     aria-label="Result"
+    tabindex="-1"
+    autofocus
   >
     <h2>
       <span class="sr-only">{headline(@winner)}</span>
@@ -28,6 +31,6 @@ pub view Result() {
       <p class="slip">"You had a sure win until you played “{card.phrase()}” where you did."</p>
       <button on.click={play.return_to_slip()}>"Try again from there"</button>
     }
-    <button class="primary" autofocus on.click={play.new_deal()}>"Play a new deal"</button>
+    <button class="primary" on.click={play.new_deal()}>"Play a new deal"</button>
   </section>
 }

@@ -15,7 +15,7 @@ h2 { color: var(--player) }
 .formula { color: var(--soft-ink); font: italic .85rem/1.3 var(--font-heading) }
 .sum { color: var(--player); font-weight: bold }
 
-#tale { font: clamp(1.25rem, 4vw, 1.8rem)/1.35 var(--font-heading); text-wrap: balance }
+#tale { font: clamp(1.25rem, 4vw, 1.8rem)/1.35 var(--font-heading); text-wrap: balance; outline: none }
 #tale span { animation: write .3s calc(var(--order) * 80ms) backwards }
 
 @keyframes write { from { opacity: 0 } }

@@ -8,7 +8,8 @@ pub view Tale(story: Story, on.close) {
   live is_yours = story.keeper == :you
   live title = if @is_yours { "You keep this story!" } else { "Anansi keeps this story" }
 
-  // A click that was meant for your next card mustn't close the tale before it has been read.
+  // A click or a key that was meant for your next card mustn't close the tale before it has been
+  // read. So a click outside does nothing, and the focus starts on the tale and not on the button.
   <AlertDialog class="page" aria-label={@title} aria-describedby="tale" on.close={on.close()}>
     <article class={if @is_yours { "you" } else { "anansi" }}>
       <div class="sunburst"><Basket class="portrait" rider={hero_of(story.cards)}/></div>
@@ -16,14 +17,14 @@ pub view Tale(story: Story, on.close) {
       <p class="formula">
         "We do not really mean, we do not really mean, that what we say is true."
       </p>
-      <p id="tale">
+      <p id="tale" tabindex="-1" autofocus>
         for i, word in story.words() key i { <span style.--order={i}>"{word} "</span> }
       </p>
       <p class="formula">
         "If it be sweet, or if it be not sweet, take some away and let some come back."
       </p>
       <p class="sum">{sum(story)}</p>
-      <button class="primary" autofocus on.click={on.close()}>
+      <button class="primary" on.click={on.close()}>
         if @is_yours { "Keep it" } else { "Well told, Anansi" }
       </button>
     </article>
