@@ -1,5 +1,5 @@
 import test_tabs { css }
-import ./visits { open_game }
+import ./visits { open_game, put }
 
 with test_tabs
 
@@ -23,4 +23,11 @@ test "on a phone, a hint brings Anansi back into view" {
   tab.resize(390, 660)
   tab.click("Hint")
   expect tab.bounding_box(css(".bubble")).y >= 0.0
+}
+
+test "on a phone, you can see why a card was refused" {
+  tab = open_game()
+  tab.resize(375, 553)
+  put(tab, "shrugged and sprouted", "Left")
+  expect tab.bounding_box(css(".remark")).y >= 0.0
 }
