@@ -1,5 +1,5 @@
 import test_tabs { css }
-import ./visits { open_game, put }
+import ./visits { open_game, put, said }
 
 with test_tabs
 
@@ -30,4 +30,34 @@ test "on a phone, you can see why a card was refused" {
   tab.resize(375, 553)
   put(tab, "shrugged and sprouted", "Left")
   expect tab.bounding_box(css(".remark")).y >= 0.0
+}
+
+test "on a small screen, his answer is in view after any press that doesn't play a card" {
+  set_time_limit(120s)
+  (width, height) = each((320, 480), (844, 340))
+  tab = open_game()
+  tab.resize(width, height)
+  tab.visit("/?deal=2&moves=0c2c")
+  his_card = css(".phrase", text: "took a bow and fell over")
+  presses: List<Text> = [
+    "Left story", his_card, "shrugged and sprouted", "Center story", "Right story",
+    "An impatient tortoise", "Right story", "Hint", "Take back", "New deal",
+  ]
+
+  var answers = 0
+  for target in presses {
+    earlier = said(tab)
+
+    // This goes to the foot of the page.
+    tab.hover("Rules")
+    expect tab.bounding_box(css(".remark")).y < 0.0
+    tab.click(target)
+    if said(tab) == earlier { continue }
+    answers += 1
+    remark = tab.bounding_box(css(".remark"))
+    expect 0.0 <= remark.y <= F64(height) - remark.height
+  }
+
+  // He says nothing when a card is only picked up.
+  expect answers == presses.size - 2
 }
