@@ -18,7 +18,9 @@ pub view Hand(player: Player) {
           if player == :you {
             <YourCard card={card} place={place}/>
           } else {
-            <div class="phrase-card" on.pointerup={play.touch_his_card()}><Face card={card}/></div>
+            <div class="phrase-card" role="presentation" on.click={play.touch_his_card()}>
+              <Face card={card}/>
+            </div>
           }
         </li>
       }

@@ -61,3 +61,13 @@ test "on a small screen, his answer is in view after any press that doesn't play
   // He says nothing when a card is only picked up.
   expect answers == presses.size - 2
 }
+
+test "a tap on his card doesn't press whatever then scrolls under your finger" {
+  tab = open_game()
+  tab.resize(375, 553)
+  tab.tap("Auntie Python")
+  tab.hover("Rules")
+  tab.tap(css(".phrase", text: "An ambitious yam"))
+  expect said(tab).ends_with("those cards are mine.")
+  expect tab.texts(css("[aria-pressed=true] .phrase")) == ["Auntie Python"]
+}

@@ -55,7 +55,7 @@ task begin {
   carry_on(if @history.has_begun() { remarks.welcome_back } else { remarks.greeting })
 }
 
-// On a phone, the buttons are far enough down the page that Anansi's answer would be missed.
+// On a phone, the cards and buttons are so far down the page that Anansi's answer would be missed.
 fn announce(take answer: Remark) {
   @remark = answer
   Window.scroll_into_view("host")
@@ -102,13 +102,13 @@ pub fn put_down() { @held = none }
 pub fn add_to(story: Size) {
   if @phase != :choosing { return }
   place = @held else {
-    @remark = remarks.empty_handed
+    announce(remarks.empty_handed)
     return
   }
 
   card = @game.hands.yours[place]
   if @game.stories[story].misfit(card) is some(misfit) {
-    @remark = remarks.about_misfit(misfit, card, @game.stories[story])
+    announce(remarks.about_misfit(misfit, card, @game.stories[story]))
     return
   }
 
@@ -119,7 +119,7 @@ pub fn add_to(story: Size) {
 }
 
 pub fn touch_his_card() {
-  if @phase == :choosing { @remark = remarks.hands_off }
+  if @phase == :choosing { announce(remarks.hands_off) }
 }
 
 pub fn close_tale() {
