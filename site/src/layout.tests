@@ -71,3 +71,11 @@ test "a tap on his card doesn't press whatever then scrolls under your finger" {
   expect said(tab).ends_with("those cards are mine.")
   expect tab.texts(css("[aria-pressed=true] .phrase")) == ["Auntie Python"]
 }
+
+test "a long word on the right thread doesn't run off a phone" {
+  tab = open_game()
+  tab.resize(320, 568)
+  tab.visit("/?deal=80&moves=1c")
+  word = tab.bounding_box(css(".word", text: "Grandmother"))
+  expect word.x + word.width <= 320.0
+}
