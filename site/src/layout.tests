@@ -1,4 +1,5 @@
 import test_tabs { css }
+import ./rules/history { History }
 import ./visits { open_game, put, said }
 
 with test_tabs
@@ -78,4 +79,36 @@ test "a long word on the right thread doesn't run off a phone" {
   tab.visit("/?deal=80&moves=1c")
   word = tab.bounding_box(css(".word", text: "Grandmother"))
   expect word.x + word.width <= 320.0
+}
+
+// The address of a finished game in which both players played their longest words first.
+fn long_winded_game(deal: u32) -> Text {
+  var history = History(deal)
+  while history.game.turn is some(player) {
+    hand = copy history.game.hands.of(player)
+    longest =
+      history.game.moves().max_by(move => hand[move.card].words.map(it => it.size).max() else 0)
+    history.play(longest else panic("whoever has the turn has a move"))
+  }
+
+  "/?deal={deal}&moves={history.notation()}"
+}
+
+// Deal 80 has the two widest words that there are.
+test "every word stays beside its own thread, at any size" {
+  set_time_limit(120s)
+  tab = open_game()
+  tab.visit(long_winded_game(each(80, 0, 1, 2)))
+  for (width, height) in [
+    (320, 568), (360, 780), (561, 1200), (768, 1024), (861, 600), (861, 1100), (1024, 768),
+    (1280, 800), (1920, 1080),
+  ] {
+    tab.resize(width, height)
+    for place, thread in tab.bounding_boxes(css(".thread")) {
+      for word in tab.bounding_boxes(css("#thread-{place} .word")) {
+        // The narrowest margin beside the threads is 4 pixels.
+        expect word.x + word.width <= thread.x + thread.width + 4.0
+      }
+    }
+  }
 }
