@@ -1,6 +1,7 @@
 .thread {
   --basket: calc(var(--knot) * 3.2);
-  --cord: max(var(--basket) / 2, min(50% - var(--knot) * 1.4, 100% - var(--knot) * 5.4));
+  --cord: max(var(--basket) / 2, min(50cqw - var(--knot) * 1.4, 100cqw - var(--knot) * 5.4));
+  container-type: inline-size;
   position: relative;
   font-size: clamp(11.5px, var(--knot) * .6, 21px);
 }
@@ -57,6 +58,11 @@
 
 /* A word sits on its knot as on a ruled line, so the last one stands on the ground. */
 .word { color: var(--crayon); translate: 0 -.45em; text-shadow: 0 0 3px var(--paper), 0 0 5px var(--paper) }
+
+/* A word that's too long for the room beside its thread is written smaller. */
+.words { --room: calc(100cqw + 4px - var(--cord) - var(--basket) / 2); --letter-width: .62 }
+.word { font-size: min(1em, var(--room) / var(--letters) / var(--letter-width)) }
+
 .word.faint { opacity: .8; font-style: italic }
 
 .basket {
@@ -111,6 +117,6 @@
 
 @media (max-width: 560px) {
   .thread { --cord: calc(var(--basket) / 2 + 8px) }
-  .words { font-family: var(--font-sans) }
+  .words { --letter-width: .55; font-family: var(--font-sans) }
   .tally { left: 50%; padding-inline: .4em }
 }

@@ -102,12 +102,17 @@ view Words(story: Story, coming: Card?, counted: Int) {
   <p class="words">
     for i, card in story.cards key i {
       for j, word in card.punctuated() key j {
-        <span class="word told {card.part.name}">"{word} "</span>
+        <span class="word told {card.part.name}" style.--letters={word.size}>"{word} "</span>
       }
     }
     if coming is some(card) {
       for j, word in card.punctuated() key j {
-        <span class="word {card.part.name}" class.told={j < counted} class.faint={j >= counted}>
+        <span
+          class="word {card.part.name}"
+          class.told={j < counted}
+          class.faint={j >= counted}
+          style.--letters={word.size}
+        >
           "{word} "
         </span>
       }
