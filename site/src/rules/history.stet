@@ -11,6 +11,7 @@ data Turn { before: Game, move: Move }
 pub type History { pub readonly seed: u32, pub readonly game: Game, turns: List<Turn> }
   // Every game here was really reached: the first was dealt, and a legal move led to each other.
   claim game_at(@turns, @game, 0) == deal(@seed) and is_sure_win(game_at(@turns, @game, 0))
+  claim game_at(@turns, @game, 0).turn == :you
   claim every i, turn in @turns {
     turn.before.allows(turn.move)
       and turn.before.after(turn.move) returns _
@@ -41,7 +42,12 @@ pub fn History.play(edit self, move: Move) {
   @game.play(move)
 }
 
-pub fn History.has_begun(self) -> Bool { not @turns.is_empty() }
+pub fn History.has_begun(self) -> Bool {
+  // The page offers Take back by this, so it's true just when there's a card of yours to take back.
+  claim result == @turns.any(turn => turn.before.turn == :you)
+
+  not @turns.is_empty()
+}
 
 // Goes back to just before your last card, which takes back Anansi's replies too.
 pub fn History.take_back(edit self) {
