@@ -10,6 +10,12 @@ pub fn open_game(deal: Int = 2) -> BrowserTab {
   tab
 }
 
+pub fn open_address(address: Str) -> BrowserTab {
+  tab = open_game()
+  tab.visit(address)
+  tab
+}
+
 pub fn put(tab: BrowserTab, phrase: Str, story: Str) {
   tab.click(phrase)
   tab.click("{story} story")
