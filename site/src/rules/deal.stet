@@ -1,4 +1,7 @@
 // Shuffling and dealing. The same seed always gives the same deal.
+//
+// Addresses that people have kept rely on that, so what's dealt here is fixed for good
+// (old_addresses.tests). That includes the moves that `is_lively` gets from tactics.stet.
 import random { Rng }
 import ./best_play { is_sure_win }
 import ./card { Card }

@@ -5,6 +5,9 @@
 // - an ending is two more things that they did, joined by the sentence's only "and".
 //
 // No phrase has a pronoun for the character, so none can disagree with a beginning.
+//
+// Addresses that people have kept draw from these lists, so their words and their order are fixed
+// for good (old_addresses.tests). New phrases need lists of their own, and a new kind of address.
 import ./card { Card }
 
 pub type Hero =

@@ -1,0 +1,56 @@
+// An address that opens a game today opens that same game for good. It holds only a deal's number
+// and the places of the cards played, so the phrases, the dealing and the notation are part of it.
+//
+// If one of these fails, undo the change, and don't record a new fingerprint. Other phrases or
+// another way of dealing need a new kind of address, beside this one.
+import codec
+import random
+import sha256
+import ./card { Card }
+import ./game { Game }
+import ./history { History }
+import ./phrases { Hero }
+
+fn fingerprint(lines: [Text]) -> Text { codec.hex(sha256.sha256(lines.join("\n"))[..8]) }
+
+fn listed(cards: [Card]) -> Text {
+  cards.map(card => "{card.part.name}: {card.phrase()}").join("; ")
+}
+
+test "no phrase is reworded, added, removed or moved, or addresses that people have kept would open other games" {
+  piles = Hero.all.map(phrases.beginnings) + [phrases.middles, phrases.endings]
+  expect fingerprint(piles.map(pile => listed(pile))) == "b865ff43cad0a9e9"
+}
+
+// Many of those that the page draws from, and some of those that can only be typed.
+const pinned_deals: List<(List<Int>, Text)> = [
+  (List.filled_by(200, i => i), "c9bf5e6eca294951"),
+  (List.filled_by(200, i => 99_999 - 499 * i), "3b963cfe776dcc03"),
+  (List.filled_by(99, i => 100_000 + 43_383_001 * i) + [Int(u32.max_value())], "1b0b7ed6b7720c27"),
+  // These take from 44 to 52 shuffles, where most take a few.
+  ([1_514, 55_368, 58_721], "0bd925a35bb56a80"),
+]
+
+// The threads with all that's on them, and both hands in order.
+fn described(game: Game) -> Text {
+  threads = game.stories.map(story => "{story.length} knots: {listed(story.cards)}")
+  (threads + [listed(game.hands.yours), listed(game.hands.his)]).join("\n")
+}
+
+// Covers each of these deals, and the game that a whole address for it opens.
+fn fingerprint_of_deals(seeds: [Int]) -> Text {
+  var lines = List<Text>()
+  for seed in seeds {
+    var history = History(u32(seed)), rng = random.new(seed)
+    lines.push(described(history.game))
+    while rng.choice(history.game.moves()) is some(move) { history.play(move) }
+    lines.push("{history.notation()} leads to {described(history.game)}")
+  }
+
+  fingerprint(lines)
+}
+
+test "the dealing and the notation never change, or addresses that people have kept would open other games" {
+  set_time_limit(120s)
+  for (seeds, recorded) in pinned_deals { expect fingerprint_of_deals(seeds) == recorded }
+}
