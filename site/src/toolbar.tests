@@ -1,7 +1,9 @@
 import test_tabs { css, open_tab, wait }
 import ./rules/history { History }
 import ./rules/tactics { best_move }
-import ./visits { open_game, put, said, scores, take_turn, take_turns, tallies, told, win }
+import ./visits {
+  open_address, open_game, put, said, scores, take_turn, take_turns, tallies, told, win,
+}
 
 with test_tabs
 
@@ -127,6 +129,24 @@ test "a hint doesn't promise a win that has gone" {
   ])
   tab.click("Hint")
   expect said(tab).ends_with("But you'll only win if I slip.")
+}
+
+fn hint_at(address: Str) -> Text {
+  tab = open_address(address)
+  tab.click("Hint")
+  said(tab)
+}
+
+test "a hint says whether you can still win, or tie, or neither" {
+  tip = "My wife Aso would put “ironed the river” on the center thread."
+  expect hint_at("/?deal=1003&moves=0a1b4a8a") == "{tip} But you'll only win if I slip."
+  expect hint_at("/?deal=1003&moves=0a1b4a8a1b3b")
+    == "{tip} You can't win now, but you can hold me to a tie."
+
+  lost = "You can't win now, but you may take a card back."
+  expect hint_at("/?deal=1021&moves=1a5a4a0b2b6b1a0c")
+    == "My wife Aso would put “taught the mosquitoes opera” on the right thread. {lost}"
+  expect hint_at("/?deal=5&moves=0a4a0b7a0b7b0c").ends_with("thread. {lost}")
 }
 
 test "the rules open over the game, and keys pressed there don't play a card" {
