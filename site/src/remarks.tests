@@ -1,5 +1,6 @@
+import random
 import ./rules/game { Hands }
-import ./rules/samples { beginning, ending, middle }
+import ./rules/samples { beginning, ending, middle, small_hand }
 
 const first = Move { card: 0, story: 0 }
 
@@ -93,4 +94,43 @@ test "he says that a kept story is over, and that only an ending may land" {
     == "That story is over, my friend."
   expect about_misfit(:needs_ending, middle(3), game.stories[1]).text
     == "3 words, and 3 knots to go. Very neat, but only an ending may touch the ground."
+}
+
+// How far ahead you end if Anansi plays his best, and if he helps you. This tries every way that
+// the game could go.
+fn final_leads(game: Game) -> (Int, Int) {
+  so_far = game.score(:you) - game.score(:anansi)
+  ends = game.moves().map(move => final_leads(game.after(move)))
+  (forced, helped) = (ends.map(end => end.0), ends.map(end => end.1))
+  sure = if game.turn == :you { forced.max() } else { forced.min() }
+  (sure else so_far, helped.max() else so_far)
+}
+
+fn true_chances(game: Game) -> Str {
+  match final_leads(game) {
+    (1..=3, _) => "Whose side is she on?"
+    (_, 1..=3) => "But you'll only win if I slip."
+    (0, _) => "You can't win now, but you can hold me to a tie."
+    else => "You can't win now, but you may take a card back."
+  }
+}
+
+test "at every turn, the hint gives the chances that trying every move finds" {
+  set_time_limit(120s)
+  var heard = Set<Text>()
+  for seed in 0..300 {
+    var rng = random.new(seed)
+    var game = Game([5, 6, 8], Hands { yours: small_hand(edit rng), his: small_hand(edit rng) })
+    while rng.choice(game.moves()) is some(move) {
+      if game.turn == :you {
+        truth = true_chances(game)
+        expect advice(game, move).text.cut_text(" thread. ").1 == truth
+        heard.add(truth)
+      }
+
+      game.play(move)
+    }
+  }
+
+  expect heard.size == 4
 }

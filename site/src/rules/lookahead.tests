@@ -1,6 +1,6 @@
-import random { Rng }
+import random
 import ./game { Hands }
-import ./samples { beginning, ending, middle }
+import ./samples { beginning, ending, middle, small_hand }
 
 // Tries every move of the real game, with no pruning, packing or memory.
 fn plain_lead(game: Game, player: Player, turns: Int) -> Int {
@@ -8,14 +8,6 @@ fn plain_lead(game: Game, player: Player, turns: Int) -> Int {
   if turns == 0 { return so_far }
   leads = game.moves().map(move => plain_lead(game.after(move), player, turns - 1))
   (if game.turn == player { leads.max() } else { leads.min() }) else so_far
-}
-
-fn small_hand(edit rng: Rng) -> List<Card> {
-  var hand = List<Card>()
-  for _ in 0..1 + rng.below(2) { hand.push(beginning(1 + rng.below(3))) }
-  for _ in 0..rng.below(3) { hand.push(middle(1 + rng.below(4))) }
-  for _ in 0..rng.below(4) { hand.push(ending(2 + rng.below(3))) }
-  hand
 }
 
 test "the quick search agrees with trying every move" {

@@ -1,4 +1,5 @@
 // Cards for tests in which only the number of words matters.
+import random { Rng }
 import ./card { Card, Part }
 
 fn blah(part: Part, words: Size) -> Card { Card(part, "blah ".repeat(words).trim()) }
@@ -6,3 +7,12 @@ fn blah(part: Part, words: Size) -> Card { Card(part, "blah ".repeat(words).trim
 pub fn beginning(words: Size) -> Card { blah(:beginning, words) }
 pub fn middle(words: Size) -> Card { blah(:middle, words) }
 pub fn ending(words: Size) -> Card { blah(:ending, words) }
+
+// A hand that's small enough for a test to try every move.
+pub fn small_hand(edit rng: Rng) -> List<Card> {
+  var hand = List<Card>()
+  for _ in 0..1 + rng.below(2) { hand.push(beginning(1 + rng.below(3))) }
+  for _ in 0..rng.below(3) { hand.push(middle(1 + rng.below(4))) }
+  for _ in 0..rng.below(4) { hand.push(ending(2 + rng.below(3))) }
+  hand
+}
