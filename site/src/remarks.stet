@@ -1,10 +1,11 @@
 // What Anansi says. He teases, but he never says anything untrue about the game.
 import ./art/spider { Face }
 import ./rules/card { Card }
+import ./rules/chances { your_chances }
 import ./rules/game { Game, Move }
 import ./rules/phrases { Hero, hero_of }
 import ./rules/story { Misfit, Player, Story }
-import ./rules/tactics { can_force_win, is_stranded }
+import ./rules/tactics { is_stranded }
 
 pub data Remark { face: Face, text: Text }
 
@@ -113,10 +114,11 @@ pub fn advice(game: Game, move: Move) -> Remark {
   phrase = game.hands.yours[move.card].phrase()
   side = ["left", "center", "right"][move.story]
   tip = "My wife Aso would put “{phrase}” on the {side} thread."
-  if can_force_win(game) {
-    Remark(:startled, "{tip} Whose side is she on?")
-  } else {
-    Remark(:sly, "{tip} But you'll only win if I slip.")
+  match your_chances(game) {
+    :sure_win => Remark(:startled, "{tip} Whose side is she on?")
+    :possible_win => Remark(:sly, "{tip} But you'll only win if I slip.")
+    :sure_tie => Remark(:thinking, "{tip} You can't win now, but you can hold me to a tie.")
+    :neither => Remark(:smiling, "{tip} You can't win now, but you may take a card back.")
   }
 }
 

@@ -1,0 +1,80 @@
+// What you can still hope for in a game.
+import ./best_play { a_best_move, cards_held, is_sure_win, nobody_has_to_slip, true_lead }
+import ./card { Card }
+import ./game { Game, Hands, Move }
+import ./lookahead { lead, to_the_end }
+import ./story { Player }
+
+part proofs/chances
+
+pub type Chances = sure_win | possible_win | sure_tie | neither
+
+// The first of the Chances that fits the game as it stands.
+pub fn your_chances(game: Game) -> Chances {
+  require fits_in_memory(game)
+  claim (result == :sure_win) == is_sure_win(game)
+  claim (result is :sure_win | :possible_win) == is_winnable(game)
+  claim (result == :sure_tie)
+    == (not is_winnable(game) and true_lead(game, :you, cards_held(game)) == 0)
+
+  proof a_sure_win_is_winnable(game)
+  sure_lead = lead(game, :you, to_the_end)
+  if sure_lead > 0 { return :sure_win }
+  var dead_ends = Set<Standing>()
+  if finds_win(game, edit dead_ends) { return :possible_win }
+  if sure_lead == 0 { :sure_tie } else { :neither }
+}
+
+// The proof has to know that no story can outgrow its list of cards.
+fn fits_in_memory(game: Game) -> Bool { game.stories.all(story => story.length <= u32.max_value()) }
+
+// Whether some legal play by both of you ends in your win.
+spec fn is_winnable(game: Game) -> Bool {
+  decreases cards_held(game)
+
+  if game.turn is none { return game.leader() == :you }
+  any move: Move {
+    game.allows(move) and game.after(move) returns _ and is_winnable(game.after(move))
+  }
+}
+
+// A game without the words on its threads, so that many orders of play come to the same one.
+data Standing { turn: Player?, hands: Hands, stories: List<Progress> }
+data Progress { height: Int, has_begun: Bool, keeper: Player? }
+
+fn standing_of(game: Game) -> Standing {
+  stories = game.stories.map(story => Progress {
+    height: story.height,
+    has_begun: not story.cards.is_empty(),
+    keeper: story.keeper,
+  })
+
+  Standing { turn: game.turn, hands: game.hands, stories }
+}
+
+// Tries every move, but never goes down the same dead end twice.
+fn finds_win(game: Game, edit dead_ends: Set<Standing>) -> Bool {
+  proved require fits_in_memory(game) and are_dead(dead_ends)
+  claim result == is_winnable(game) and are_dead(dead_ends)
+
+  if game.turn is none { return game.leader() == :you }
+  standing = standing_of(game)
+  if dead_ends.has(standing) { return false }
+  moves = game.moves()
+  for i, move in moves {
+    invariant are_dead(dead_ends)
+    invariant every j in 0..i { not is_winnable(game.after(moves[j])) }
+
+    if finds_win(game.after(move), edit dead_ends) { return true }
+  }
+
+  prove not is_winnable(game)
+  prove every other: Game {
+    if standing_of(other) == standing { not is_winnable(other) }
+  } by {
+    words_dont_matter(other, game)
+  }
+
+  _ = dead_ends.add(standing)
+  false
+}
