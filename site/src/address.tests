@@ -1,5 +1,7 @@
+import random
 import test_tabs { css, wait }
-import ./visits { open_address, said, tallies, told }
+import ./remarks { greeting }
+import ./visits { open_address, open_game, said, tallies, told }
 
 with test_tabs
 
@@ -33,4 +35,47 @@ test "he says when he couldn't read the deal" {
   tab = open_address("/?deal=77x&moves=1c1a")
   expect tab.count(css(".phrase")) == 20 and tab.count(css(".told")) == 0
   expect said(tab) == unreadable
+}
+
+test "however a game's moves are damaged, he says so just when he has dropped some" {
+  set_time_limit(120s)
+  var rng = random.new(each(0..4))
+  var history = History(u32(rng.below(100_000)))
+  while rng.choice(history.game.moves()) is some(move) { history.play(move) }
+  whole = history.notation()
+  tab = open_game()
+  for junk in [
+    "", "", "", "0", "a", "1b", "9z", "0A", ".", "%20", "%C3%A9", "%E0%A4%A", "&moves=9z",
+  ] {
+    // The junk takes the place of some of the moves, which may be none or all of them.
+    from = rng.between(0, whole.size)
+    to = rng.between(from, whole.size)
+    sent = "/?deal={history.seed}&moves={whole[..from]}{junk}{whole[to..]}"
+    tab.visit(sent)
+    expect sent.starts_with(tab.address())
+    expect (said(tab) == blew_away) == (tab.address() != sent)
+  }
+}
+
+test "he opens by saying how much of the address he could follow" {
+  set_time_limit(120s)
+  tab = open_game()
+  for deal in ["", "soup", "-1", "7.0", "7%207", "%zz", "4294967296", "99999999999999999999"] {
+    tab.visit("/?deal={deal}")
+    expect said(tab) == unreadable
+  }
+
+  for (address, opening) in [
+    ("/", greeting.text[..]),
+    ("/?moves=1c1a", greeting.text[..]),
+    ("/?deal=77", greeting.text[..]),
+    ("/?deal=4294967295&moves=", greeting.text[..]),
+    ("/?deal=77&moves=1c1a", untouched),
+    ("/?moves=%31c1a&deal=077&from=chat#top", untouched),
+    ("/?deal=77&moves=&moves=1c1a", blew_away),
+    ("/?deal=77&deal=78", blew_away),
+  ] {
+    tab.visit(address)
+    expect said(tab) == opening
+  }
 }
