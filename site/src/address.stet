@@ -2,10 +2,29 @@
 import router
 import ./rules/history { History }
 
-pub fn read() -> History? {
+pub fn read() -> History? { History.replay(try seed(), moves()) }
+
+fn seed() -> u32? {
   number = try router.query("deal")
-  seed = try u32.of(try number.to_int())
-  History.replay(seed, router.query("moves") else "")
+  u32.of(try number.to_int())
+}
+
+fn moves() -> Text { router.query("moves") else "" }
+
+pub type Loss = nothing | part | everything
+
+// How much of the game in the address is missing from the one that was opened for it.
+pub fn loss(opened: History) -> Loss {
+  if router.query("deal") is none { return :nothing }
+  if seed() is none { return :everything }
+  if opened.notation() != moves() or has_two("deal") or has_two("moves") { :part } else { :nothing }
+}
+
+// Whether a parameter is given different values, of which only the first is read.
+fn has_two(name: Str) -> Bool {
+  query = router.url.cut('#').0.cut('?').1 else return false
+  fields = query.split('&').list().filter(field => field.starts_with("{name}="))
+  fields.any(field => field != fields[0])
 }
 
 pub fn write(history: History) {

@@ -52,7 +52,12 @@ fn random_deal() -> History { History(u32(Random.below(deal_count))) }
 
 // A game from the address may be at any point, such as the middle of Anansi's turn.
 task begin {
-  carry_on(if @history.has_begun() { remarks.welcome_back } else { remarks.greeting })
+  carry_on(match address.loss(@history) {
+    :everything => remarks.address_lost
+    :part => remarks.address_torn
+    :nothing if @history.has_begun() => remarks.welcome_back
+    :nothing => remarks.greeting
+  })
 }
 
 // On a phone, the cards and buttons are so far down the page that Anansi's answer would be missed.

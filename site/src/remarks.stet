@@ -16,6 +16,11 @@ pub const greeting = Remark(
   "Akwaaba, welcome! Every word lowers a story one knot. Land one exactly with an ending, and it's yours.",
 )
 
+pub const address_torn =
+  Remark(:startled, "Part of that address blew away, so here is as much as I could read.")
+
+pub const address_lost = Remark(:thinking, "I couldn't read that address, so here is a fresh deal.")
+
 pub const fresh_deal =
   Remark(:sly, "Three more stories from the sky. There is a way to beat me, too. I checked.")
 
