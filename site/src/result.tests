@@ -1,5 +1,5 @@
-import test_tabs { becomes_true, css }
-import ./visits { lose, open_game, said, scores, take_turns, tallies, win }
+import test_tabs { becomes_true, css, wait }
+import ./visits { lose, open_address, open_game, said, scores, take_turns, tallies, win }
 
 with test_tabs
 
@@ -36,6 +36,15 @@ test "after a loss, you can go back to the card that lost it" {
   expect tallies(tab) == ["Anansi's", "4 knots to go", "13 knots to go"]
   tab.click("Hint")
   expect said(tab).ends_with("Whose side is she on?")
+}
+
+test "the result names the thread where you went wrong" {
+  tab = open_address("/?deal=77&moves=1c1a0b3a3a4a1c3b1b1b0c1c")
+  wait(30s)
+  expect tab.texts(css(".final, .slip")) == [
+    "You 0, Anansi 1",
+    "You had a sure win until you played “A python with cold feet” on the right thread.",
+  ]
 }
 
 test "one story each is a tie, in a game where you have to miss a turn" {
