@@ -1,5 +1,8 @@
+import random
 import test_tabs { becomes_true, css, wait }
-import ./visits { lose, open_address, open_game, said, scores, take_turns, tallies, win }
+import ./rules/history { History }
+import ./rules/tactics { can_force_win }
+import ./visits { lose, open_address, open_game, said, scores, take_turns, tallies, turn_for, win }
 
 with test_tabs
 
@@ -45,6 +48,33 @@ test "the result names the thread where you went wrong" {
     "You 0, Anansi 1",
     "You had a sure win until you played “A python with cold feet” on the right thread.",
   ]
+}
+
+test "in any game that isn't won, the result gives the whole move that let the win go" {
+  set_time_limit(120s)
+  tab = open_game()
+  var sides = Set<Text>()
+  for deal in 0..12 {
+    var history = History(u32(deal)), rng = random.new(deal)
+    var last_sure_turn: (Text, Text) = ("", "")
+    while rng.choice(history.game.moves()) is some(move) {
+      if history.game.turn == :you and can_force_win(history.game) {
+        last_sure_turn = turn_for(history.game, move)
+      }
+
+      history.play(move)
+    }
+
+    if history.game.leader() == :you { continue }
+    tab.visit("/?deal={deal}&moves={history.notation()}")
+    wait(30s)
+    (phrase, side) = last_sure_turn
+    expect tab.texts(css(".slip"))
+      == ["You had a sure win until you played “{phrase}” on the {side.lower_ascii()} thread."]
+    sides.add(side)
+  }
+
+  expect sides.size == 3
 }
 
 test "one story each is a tie, in a game where you have to miss a turn" {
