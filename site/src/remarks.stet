@@ -115,10 +115,13 @@ table gossip(hero: Hero) -> Str {
   :frog      => "That frog owes me six flies."
 }
 
+pub fn card_on_thread(card: Card, story: Size) -> Text {
+  side = ["left", "center", "right"][story]
+  "“{card.phrase()}” on the {side} thread"
+}
+
 pub fn advice(game: Game, move: Move) -> Remark {
-  phrase = game.hands.yours[move.card].phrase()
-  side = ["left", "center", "right"][move.story]
-  tip = "My wife Aso would put “{phrase}” on the {side} thread."
+  tip = "My wife Aso would put {card_on_thread(game.hands.yours[move.card], move.story)}."
   match your_chances(game) {
     :sure_win => Remark(:startled, "{tip} Whose side is she on?")
     :possible_win => Remark(:sly, "{tip} But you'll only win if I slip.")

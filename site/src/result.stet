@@ -1,6 +1,7 @@
 // How the game came out, which is shown in place of your hand.
 import ./art/lettering { Lettering }
 import ./play
+import ./remarks { card_on_thread }
 import ./rules/story { Player }
 
 table headline(winner: Player?) -> Str {
@@ -11,7 +12,7 @@ table headline(winner: Player?) -> Str {
 
 pub view Result() {
   live winner = play.game.leader()
-  live slip = play.history.slipped_card()
+  live slip = play.history.slipped_move()
 
   // The focus doesn't go to a button, where a key that was meant for another would press it.
   <section
@@ -27,8 +28,8 @@ pub view Result() {
       <Lettering class="headline" text={headline(@winner).upper_ascii()}/>
     </h2>
     <p class="final">"You {play.game.score(:you)}, Anansi {play.game.score(:anansi)}"</p>
-    if @slip is some(card) {
-      <p class="slip">"You had a sure win until you played “{card.phrase()}” where you did."</p>
+    if @slip is some((card, story)) {
+      <p class="slip">"You had a sure win until you played {card_on_thread(card, story)}."</p>
       <button on.click={play.return_to_slip()}>"Try again from there"</button>
     }
     <button class="primary" on.click={play.new_deal()}>"Play a new deal"</button>

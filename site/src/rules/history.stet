@@ -91,14 +91,19 @@ spec fn is_slip(history: History, slip: Int) -> Bool {
     and every later in slip + 1..=turns.size { not is_sure_win(game_at(turns, game, later)) }
 }
 
-pub fn History.slipped_card(self) -> Card? {
+// The card that let your sure win go, and the story that you put it on.
+pub fn History.slipped_move(self) -> (Card, Size)? {
   claim (result is none) == is_sure_win(@game)
   claim every slip, turn in @turns {
-    if is_slip(self, slip) { result == turn.before.hands.yours.get(turn.move.card) }
+    if is_slip(self, slip) {
+      result is some((card, story))
+        and turn.before.hands.yours.get(turn.move.card) == card
+        and story == turn.move.story
+    }
   }
 
   turn = @turns[try @slip()]
-  turn.before.hands.yours[turn.move.card]
+  (turn.before.hands.yours[turn.move.card], turn.move.story)
 }
 
 pub fn History.return_to_slip(edit self) {

@@ -34,7 +34,7 @@ test "however a game is thrown away, there's a turn of yours to win it from" {
   var rng = random.new(seed)
   var history = History(seed)
   while rng.choice(history.game.moves()) is some(move) { history.play(move) }
-  expect (history.slipped_card() is none) == (history.game.leader() == :you)
+  expect (history.slipped_move() is none) == (history.game.leader() == :you)
   if history.game.leader() != :you {
     history.return_to_slip()
     expect history.game.turn == :you and can_force_win(history.game)
