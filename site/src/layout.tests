@@ -1,6 +1,6 @@
 import test_tabs { css }
 import ./rules/history { History }
-import ./visits { open_game, put, said }
+import ./visits { open_address, open_game, put, said }
 
 with test_tabs
 
@@ -109,6 +109,19 @@ test "every word stays beside its own thread, at any size" {
         // The narrowest margin beside the threads is 4 pixels.
         expect word.x + word.width <= thread.x + thread.width + 4.0
       }
+    }
+  }
+}
+
+test "a held card's word touches neither the star nor the diamond on its knot" {
+  tab = open_address("/?deal=77&moves=1c1a0b3a")
+  tab.click("put the rainbow on backward")
+  for (width, height) in [(375, 667), (1280, 600)] {
+    tab.resize(width, height)
+    for place in [0, 2] {
+      word = tab.bounding_box(css("#thread-{place} .word", text: "backward,"))
+      marks = tab.bounding_boxes(css("#thread-{place} .knot .flag[data-height='3']"))
+      expect marks.size == 2 and not marks.any(mark => mark.overlaps(word))
     }
   }
 }
