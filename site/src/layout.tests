@@ -94,15 +94,17 @@ fn long_winded_game(deal: u32) -> Text {
   "/?deal={deal}&moves={history.notation()}"
 }
 
+const screens = [
+  (320, 568), (360, 780), (561, 1200), (768, 1024), (861, 600), (861, 1100), (1024, 768),
+  (1280, 800), (1920, 1080), (568, 320), (667, 375), (844, 390), (932, 430),
+]
+
 // Deal 80 has the two widest words that there are.
 test "every word stays beside its own thread, at any size" {
   set_time_limit(120s)
   tab = open_game()
   tab.visit(long_winded_game(each(80, 0, 1, 2)))
-  for (width, height) in [
-    (320, 568), (360, 780), (561, 1200), (768, 1024), (861, 600), (861, 1100), (1024, 768),
-    (1280, 800), (1920, 1080),
-  ] {
+  for (width, height) in screens {
     tab.resize(width, height)
     for place, thread in tab.bounding_boxes(css(".thread")) {
       for word in tab.bounding_boxes(css("#thread-{place} .word")) {
@@ -122,6 +124,25 @@ test "a held card's word touches neither the star nor the diamond on its knot" {
       word = tab.bounding_box(css("#thread-{place} .word", text: "backward,"))
       marks = tab.bounding_boxes(css("#thread-{place} .knot .flag[data-height='3']"))
       expect marks.size == 2 and not marks.any(mark => mark.overlaps(word))
+    }
+  }
+}
+
+test "at any size, each mark and number on a thread is on the screen and clear of the rest" {
+  set_time_limit(120s)
+  (address, card) = each(
+    ("/?deal=77&moves=1c1a0b3a", "borrowed the moon without asking"),
+    ("/?deal=2&moves=0c2c", "lost a race against a rock"),
+  )
+  tab = open_address(address)
+  tab.click(card)
+  for (width, height) in screens {
+    tab.resize(width, height)
+    words = tab.bounding_boxes(css(".word"))
+    marks = tab.bounding_boxes(css(".knot .flag, .knot .height"))
+    for i, mark in marks {
+      expect 0.0 <= mark.x <= F64(width) - mark.width
+      expect not (words + marks[..i]).any(other => other.overlaps(mark))
     }
   }
 }
