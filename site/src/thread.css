@@ -1,9 +1,10 @@
 .thread {
   --basket: calc(var(--knot) * 3.2);
   --cord: max(var(--basket) / 2, min(50cqw - var(--knot) * 1.4, 100cqw - var(--knot) * 5.4));
+  --text: clamp(11.5px, var(--knot) * .6, 21px);
   container-type: inline-size;
   position: relative;
-  font-size: clamp(11.5px, var(--knot) * .6, 21px);
+  font-size: var(--text);
 }
 
 .cord {
@@ -46,13 +47,26 @@
   rotate: -25deg;
 }
 
-.destination:not(.passed)::before { box-shadow: 0 0 0 4px var(--gold), 0 0 0 6px var(--you) }
+.destination:not(.passed)::before { box-shadow: 0 0 0 .2em var(--gold), 0 0 0 .33em var(--you) }
 
-.height { position: absolute; right: 1.2em; color: var(--soft-ink); font-size: max(10px, .75em) }
+/* No ending has ten words, so a number that has to leave room for a star has just one digit. */
+.height {
+  position: absolute;
+  top: calc(50% - .5em);
+  left: calc(var(--text) * -1.75 - 1ch);
+  color: var(--soft-ink);
+  font-size: max(10px, .75em);
+  line-height: 1;
+}
 
 .flags { display: flex; align-items: center }
 .flags:not(:has(*)) { display: none }
-.knot .flags { position: absolute; left: .65em; height: 100% }
+
+/* Only one flag fits between a knot and its word, so your star goes on the other side. */
+.knot .flags { position: absolute; height: 100% }
+.knot .flag { position: absolute }
+.knot .flag.you { right: .6em }
+.knot .flag.anansi { left: .6em }
 
 .words { left: calc(var(--basket) / 2); font-family: var(--font-heading) }
 
@@ -110,7 +124,7 @@
 
 .kept .tally { border-color: var(--player); background: var(--player); color: #fff }
 
-.cover { position: absolute; inset: 0 2px -48px; width: auto; height: auto; border-radius: 18px; background: none }
+.cover { position: absolute; inset: 0 1px -48px; width: auto; height: auto; border-radius: 18px; background: none }
 .inviting .cover { border: 3px dashed #d99a1b; cursor: pointer }
 .inviting .cover:hover { border-style: solid; background: #f7c23c1c }
 .inviting .tally { background: #ffe9a3 }
