@@ -1,6 +1,6 @@
-import test_tabs { css }
+import test_tabs { BrowserTab, css, wait }
 import ./rules/history { History }
-import ./visits { open_address, open_game, put, said }
+import ./visits { open_address, open_game, put, said, told }
 
 with test_tabs
 
@@ -145,4 +145,27 @@ test "at any size, each mark and number on a thread is on the screen and clear o
       expect not (words + marks[..i]).any(other => other.overlaps(mark))
     }
   }
+}
+
+const playing_parts = ".hand.you .phrase-card, .basket, .tally"
+
+// Scrolls down to your hand, and tells whether all of it and the threads are then on the screen.
+fn fits_after_one_scroll(tab: BrowserTab, width: Int, height: Int) -> Bool {
+  tab.scroll_by(css(".bubble"), 0.0, tab.bounding_box(css(".hand.you")).y)
+  tab.bounding_boxes(css(playing_parts))
+    .all(box => 0.0 <= box.x <= F64(width) - box.width and 0.0 <= box.y <= F64(height) - box.height)
+}
+
+test "on a phone held sideways, a card can be played after one scroll" {
+  (width, height) = each((844, 390), (667, 375))
+  tab = open_game()
+  tab.resize(width, height)
+  tab.visit("/?deal=77")
+  expect tab.count(css(playing_parts)) == 16 and fits_after_one_scroll(tab, width, height)
+  top = tab.bounding_box(css(".threads")).y
+  tab.tap("Professor Crocodile")
+  tab.tap("Center story")
+  wait(30s)
+  expect told(tab, 1).starts_with("Professor Crocodile")
+  expect tab.bounding_box(css(".threads")).y == top
 }
