@@ -169,3 +169,21 @@ test "on a phone held sideways, a card can be played after one scroll" {
   expect told(tab, 1).starts_with("Professor Crocodile")
   expect tab.bounding_box(css(".threads")).y == top
 }
+
+// These deals have the longest thread, and some of the wordiest hands that there are.
+test "on any phone held sideways, your whole hand and the threads fit, and can be read" {
+  set_time_limit(120s)
+  deal = each(45_858, 50_995, 87_350)
+  tab = open_game()
+  for (width, height) in [(640, 360), (667, 375), (740, 360), (844, 340), (844, 390), (932, 380)] {
+    tab.resize(width, height)
+    tab.visit("/?deal={deal}")
+    expect fits_after_one_scroll(tab, width, height)
+    parts = tab.bounding_boxes(css(playing_parts))
+    for i, part in parts { expect not parts[..i].any(other => other.overlaps(part)) }
+    expect not tab.overflows_horizontally(css("html, .phrase-card"))
+
+    // A card's number is this tall when its text is 11 pixels.
+    expect tab.bounding_boxes(css(".drop")).all(number => number.height >= 14.85)
+  }
+}
