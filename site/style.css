@@ -21,8 +21,12 @@
   background: var(--paper);
 }
 
-@media (max-width: 860px) {
+@media (max-width: 860px), (max-height: 450px) {
   :root { --knot: clamp(14px, min(100dvh / 52, 4vw), 24px) }
+}
+
+@media (min-width: 561px) and (max-height: 450px) {
+  :root { --knot: clamp(13px, min((100dvh - 60px) / 21.6, 2.1vw), 18px); scroll-snap-type: y proximity }
 }
 
 body { background: none; color: var(--ink) }

@@ -41,8 +41,8 @@ h1 { grid-area: title; align-self: start; margin: calc(var(--knot) * .7) 0 0; ro
 .earth { grid-area: earth; position: relative; z-index: -1; min-height: 104px }
 footer { grid-area: earth; margin-top: 58px }
 
-/* On a narrow screen, the hands lie below the ground. */
-@media (max-width: 860px) {
+/* On a small screen, the hands lie below the ground. */
+@media (max-width: 860px), (max-height: 450px) {
   main { grid-template: "title" "host" "threads" "earth" "yours" "his" "tools" 1fr / minmax(0, 1fr) }
   .scene { display: contents; --hand: calc(var(--knot) * 8.4) }
   h1 { display: flex; align-items: center; justify-content: center; gap: 10px; margin-top: 6px; rotate: none }
@@ -52,4 +52,24 @@ footer { grid-area: earth; margin-top: 58px }
   .earth { min-height: 48px }
   .yours, .his { padding: 8px 8px 0 }
   footer { grid-area: tools; margin-top: 16px }
+}
+
+/* On a phone held sideways, your hand and the threads share one screenful, where a scroll stops. */
+@media (min-width: 561px) and (max-height: 450px) {
+  main {
+    grid-template:
+      "title title"
+      "host host"
+      "yours threads" minmax(calc(100dvh - 48px), auto)
+      "yours earth" 48px
+      "his his"
+      "tools tools"
+      / 39.5% minmax(0, 1fr);
+  }
+
+  .threads { align-self: end }
+  .earth { grid-column: 1 / -1 }
+  .yours { padding: 4px 2px 4px 6px }
+  main, .yours { scroll-snap-align: start }
+  footer { scroll-snap-align: end }
 }

@@ -83,7 +83,7 @@ button[aria-disabled="false"]:hover { rotate: 0deg; scale: 1.03 }
   scale: 1.07;
 }
 
-@media (max-width: 860px) {
+@media (max-width: 860px), (max-height: 450px) {
   .hand { font-size: clamp(10.5px, 3.1vw, 14px) }
   header { margin-bottom: .5em; padding-block: 0 }
   ul { grid-template-columns: repeat(4, minmax(0, 1fr)); grid-auto-rows: minmax(44px, auto); gap: .4em }
@@ -92,6 +92,13 @@ button[aria-disabled="false"]:hover { rotate: 0deg; scale: 1.03 }
   .hand .phrase-card[aria-pressed="true"], .playing .phrase-card { rotate: 0deg; scale: 1.02 }
 }
 
-@media (max-width: 560px) {
+@media (min-width: 561px) and (max-height: 450px) {
+  .hand.you { font-size: clamp(11px, min(3.4dvh, 1.8vw), 14px) }
+  .you ul { grid-template-columns: repeat(2, minmax(0, 1fr)) }
+  .you .beginning { grid-column: auto }
+  .you .phrase-card { padding-block: .15em }
+}
+
+@media (max-width: 560px), (max-height: 450px) {
   .phrase { font-family: var(--font-sans) }
 }

@@ -43,7 +43,7 @@ p { margin: 0 }
 .flag { vertical-align: -.18em }
 .remark { font-family: var(--font-heading); line-height: 1.25 }
 
-@media (max-width: 860px) {
+@media (max-width: 860px), (max-height: 450px) {
   .host { height: max(108px, var(--knot) * 6); padding-inline: 8px 2px; column-gap: 8px }
   .spider { align-self: center; height: auto; margin: 0 }
   .bubble { padding: .35em .9em .35em .7em; border-radius: var(--hand-cut); font-size: clamp(11px, 3.2vw, 16px) }

@@ -129,7 +129,7 @@
 .inviting .cover:hover { border-style: solid; background: #f7c23c1c }
 .inviting .tally { background: #ffe9a3 }
 
-@media (max-width: 560px) {
+@media (max-width: 560px), (max-height: 450px) {
   .thread { --cord: calc(var(--basket) / 2 + 8px) }
   .words { --letter-width: .55; font-family: var(--font-sans) }
   .tally { left: 50%; padding-inline: .4em }

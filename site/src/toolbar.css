@@ -12,7 +12,7 @@
 
 select { width: auto }
 
-@media (max-width: 860px) {
+@media (max-width: 860px), (max-height: 450px) {
   .toolbar { justify-content: center }
   .tools { display: contents }
 }
