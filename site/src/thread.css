@@ -125,7 +125,7 @@
 .kept .tally { border-color: var(--player); background: var(--player); color: #fff }
 
 .cover { position: absolute; inset: 0 1px -48px; width: auto; height: auto; border-radius: 18px; background: none }
-.inviting .cover { border: 3px dashed #d99a1b; cursor: pointer }
+.inviting .cover { border: clamp(2px, .2em, 3px) dashed #d99a1b; cursor: pointer }
 .inviting .cover:hover { border-style: solid; background: #f7c23c1c }
 .inviting .tally { background: #ffe9a3 }
 
