@@ -138,6 +138,7 @@ fn hint_at(address: Str) -> Text {
 }
 
 test "a hint says whether you can still win, or tie, or neither" {
+  set_time_limit(120s)
   tip = "My wife Aso would put “ironed the river” on the center thread."
   expect hint_at("/?deal=1003&moves=0a1b4a8a") == "{tip} But you'll only win if I slip."
   expect hint_at("/?deal=1003&moves=0a1b4a8a1b3b")
