@@ -194,7 +194,6 @@ proof fn only_one_follows(written: History, replayed: History, notation: [u8]) {
   claim replayed == written
 
   played = replayed.turns.size
-  prove every i in 0..played { replayed.turns[i].move == written.turns[i].move }
   same_moves_same_games(replayed, written, played)
 }
 

@@ -118,6 +118,8 @@ fn Search.gain(edit self, position: Position, turns: Int, floor: Int, ceiling: I
   if gain < ceiling { bounds.most = gain }
   proof gains_nothing_from_nothing(@hands, @unplayed, position)
   prove passed(outlook) == outlook_at(@hands, @unplayed, position.passed())
+
+  // No other position has this key, so all that's known of the others stays true.
   proof keys_differ(position)
   @known[key] = bounds
   gain

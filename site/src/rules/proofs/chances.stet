@@ -10,8 +10,6 @@ spec fn are_dead(dead_ends: Set<Standing>) -> Bool {
 proof fn a_move_returns(game: Game, move: Move) {
   require fits_in_memory(game) and game.allows(move)
   claim game.after(move) returns _
-
-  prove game.stories[move.story].cards.size <= game.stories[move.story].length
 }
 
 proof fn moves_alike(a: Game, b: Game, move: Move) {
