@@ -1,7 +1,7 @@
 // What Anansi says. He teases, but he never says anything untrue about the game.
 import ./art/spider { Face }
 import ./rules/card { Card }
-import ./rules/chances { your_chances }
+import ./rules/chances { gives_up_win, your_chances }
 import ./rules/game { Game, Move }
 import ./rules/phrases { Hero, hero_of }
 import ./rules/story { Misfit, Player, Story }
@@ -124,6 +124,8 @@ pub fn advice(game: Game, move: Move) -> Remark {
   tip = "My wife Aso would put {card_on_thread(game.hands.yours[move.card], move.story)}."
   match your_chances(game) {
     :sure_win => Remark(:startled, "{tip} Whose side is she on?")
+    :possible_win if gives_up_win(game, move) =>
+      Remark(:thinking, "{tip} That's safest, but it gives up the win.")
     :possible_win => Remark(:sly, "{tip} But you'll only win if I slip.")
     :sure_tie => Remark(:thinking, "{tip} You can't win now, but you can hold me to a tie.")
     :neither => Remark(:smiling, "{tip} You can't win now, but you may take a card back.")

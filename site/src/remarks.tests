@@ -106,9 +106,10 @@ fn final_leads(game: Game) -> (Int, Int) {
   (sure else so_far, helped.max() else so_far)
 }
 
-fn true_chances(game: Game) -> Str {
+fn true_chances(game: Game, move: Move) -> Str {
   match final_leads(game) {
     (1..=3, _) => "Whose side is she on?"
+    (_, 1..=3) if final_leads(game.after(move)).1 <= 0 => "That's safest, but it gives up the win."
     (_, 1..=3) => "But you'll only win if I slip."
     (0, _) => "You can't win now, but you can hold me to a tie."
     else => "You can't win now, but you may take a card back."
@@ -123,7 +124,7 @@ test "at every turn, the hint gives the chances that trying every move finds" {
     var game = Game([5, 6, 8], Hands { yours: small_hand(edit rng), his: small_hand(edit rng) })
     while rng.choice(game.moves()) is some(move) {
       if game.turn == :you {
-        truth = true_chances(game)
+        truth = true_chances(game, move)
         expect advice(game, move).text.cut_text(" thread. ").1 == truth
         heard.add(truth)
       }
@@ -132,5 +133,5 @@ test "at every turn, the hint gives the chances that trying every move finds" {
     }
   }
 
-  expect heard.size == 4
+  expect heard.size == 5
 }

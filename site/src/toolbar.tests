@@ -150,6 +150,11 @@ test "a hint says whether you can still win, or tie, or neither" {
   expect hint_at("/?deal=5&moves=0a4a0b7a0b7b0c").ends_with("thread. {lost}")
 }
 
+test "a hint says when Aso's card gives up a win that was still possible" {
+  expect hint_at("/?deal=86&moves=1a1c4c1a2c7a")
+    == "My wife Aso would put “tickled the thunder” on the right thread. That's safest, but it gives up the win."
+}
+
 test "the rules open over the game, and keys pressed there don't play a card" {
   tab = open_game()
   tab.click("Auntie Python")

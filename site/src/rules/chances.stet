@@ -25,6 +25,15 @@ pub fn your_chances(game: Game) -> Chances {
   if sure_lead == 0 { :sure_tie } else { :neither }
 }
 
+// Whether a win is still possible, and won't be after this move.
+pub fn gives_up_win(game: Game, move: Move) -> Bool {
+  require fits_in_memory(game) and game.allows(move)
+  claim result == (is_winnable(game) and not is_winnable(game.after(move)))
+
+  var dead_ends = Set<Standing>()
+  not finds_win(game.after(move), edit dead_ends) and finds_win(game, edit dead_ends)
+}
+
 // The proof has to know that no story can outgrow its list of cards.
 fn fits_in_memory(game: Game) -> Bool { game.stories.all(story => story.length <= u32.max_value()) }
 
