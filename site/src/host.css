@@ -40,6 +40,7 @@
 p { margin: 0 }
 .prompt { color: var(--you); font-size: .88em; font-weight: bold; line-height: 1.2 }
 .legend { color: var(--soft-ink); font-weight: normal }
+.unbroken { white-space: nowrap }
 .flag { vertical-align: -.18em }
 .remark { font-family: var(--font-heading); line-height: 1.25 }
 

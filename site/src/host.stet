@@ -31,9 +31,9 @@ pub view Host() {
 view Legend() {
   <span class="legend">
     " You can land from a "
-    <i class="flag you" role="img" aria-label="star"></i>
-    ", and I can from a "
-    <i class="flag anansi" role="img" aria-label="diamond"></i> "."
+    <span class="unbroken"><i class="flag you" role="img" aria-label="star"></i>","</span>
+    " and I can from a "
+    <span class="unbroken"><i class="flag anansi" role="img" aria-label="diamond"></i>"."</span>
   </span>
 }
 

@@ -187,3 +187,17 @@ test "on any phone held sideways, your whole hand and the threads fit, and can b
     expect tab.bounding_boxes(css(".drop")).all(number => number.height >= 14.85)
   }
 }
+
+test "no line of his prompt starts with a comma or a full stop" {
+  set_time_limit(120s)
+  tab = open_address("/?deal=77&moves=1c1a0b3a")
+  tab.click("put the rainbow on backward")
+  expect tab.texts(css(".unbroken")) == [",", "."]
+  for width in 320..=430 by 5 {
+    tab.resize(width, 844)
+    flags = tab.bounding_boxes(css(".unbroken .flag"))
+    for i, pair in tab.bounding_boxes(css(".unbroken")) {
+      expect pair.height < 1.5 * flags[i].height
+    }
+  }
+}
