@@ -22,11 +22,11 @@
 }
 
 @media (max-width: 860px), (max-height: 450px) {
-  :root { --knot: clamp(14px, min(100dvh / 52, 4vw), 24px) }
+  :root { --knot: clamp(13px, min(100dvh / 52, 4vw) - 1px, 23px) }
 }
 
 @media (min-width: 561px) and (max-height: 450px) {
-  :root { --knot: clamp(13px, min((100dvh - 60px) / 21.6, 2.1vw), 18px); scroll-snap-type: y proximity }
+  :root { --knot: clamp(12.7px, min((100dvh - 64px) / 21.6, 2.1vw), 18px); scroll-snap-type: y proximity }
 }
 
 body { background: none; color: var(--ink) }

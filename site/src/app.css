@@ -36,18 +36,20 @@ h1 { grid-area: title; align-self: start; margin: calc(var(--knot) * .7) 0 0; ro
 .village.covered { opacity: 0 }
 .village.mirrored { grid-area: his; width: 66%; scale: -1 1 }
 
+.glance { grid-area: glance; display: none; container-type: size; z-index: 1 }
 .threads { grid-area: threads; display: grid; grid-template-columns: repeat(3, 1fr) }
 
 .earth { grid-area: earth; position: relative; z-index: -1; min-height: 104px }
 footer { grid-area: earth; margin-top: 58px }
 
-/* On a small screen, the hands lie below the ground. */
+/* On a small screen, the hands lie below the ground, and his is summed up above the threads. */
 @media (max-width: 860px), (max-height: 450px) {
-  main { grid-template: "title" "host" "threads" "earth" "yours" "his" "tools" 1fr / minmax(0, 1fr) }
+  main { grid-template: "title" "host" "glance" 20px "threads" "earth" "yours" "his" "tools" 1fr / minmax(0, 1fr) }
   .scene { display: contents; --hand: calc(var(--knot) * 8.4) }
   h1 { display: flex; align-items: center; justify-content: center; gap: 10px; margin-top: 6px; rotate: none }
   .name { width: calc(var(--knot) * 6.4) }
   .village { display: none }
+  .glance { display: block }
   .threads { height: calc(var(--knot) * 21.6); padding-inline: 4px }
   .earth { min-height: 48px }
   .yours, .his { padding: 8px 8px 0 }
@@ -60,14 +62,16 @@ footer { grid-area: earth; margin-top: 58px }
     grid-template:
       "title title"
       "host host"
-      "yours threads" minmax(calc(100dvh - 48px), auto)
+      "yours glance" 16px
+      "yours threads" minmax(calc(100dvh - 64px), auto)
       "yours earth" 48px
       "his his"
       "tools tools"
       / 39.5% minmax(0, 1fr);
   }
 
-  .threads { align-self: end }
+  .glance { translate: 0 2px }
+  .threads { align-self: end; margin-top: -3px }
   .earth { grid-column: 1 / -1 }
   .yours { padding: 4px 2px 4px 6px }
   main, .yours { scroll-snap-align: start }

@@ -1,7 +1,7 @@
 import ./art/crayon { CrayonFilters }
 import ./art/lettering { Lettering }
 import ./art/scenery { Ground, Sky, Village }
-import ./hand { Hand }
+import ./hand { Hand, HisDrops }
 import ./host { Host }
 import ./keys
 import ./play
@@ -28,6 +28,7 @@ view Page() {
       <div class="yours">
         if play.phase == :over { <Result/> } else { <Hand player={:you}/> }
       </div>
+      <div class="glance"><HisDrops/></div>
       <div class="threads">
         for place in 0..story_count { <Thread place={place}/> }
       </div>

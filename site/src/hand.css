@@ -52,7 +52,7 @@ li:nth-child(3n + 2) { --tilt: .3deg }
   transition: scale .15s, rotate .15s, box-shadow .15s, background-color .3s;
 }
 
-.drop {
+.drop, .pip {
   width: 1.35em;
   border-radius: 50% 45% 52% 46%;
   background: var(--crayon);
@@ -63,6 +63,24 @@ li:nth-child(3n + 2) { --tilt: .3deg }
 
 .part { display: flex; align-items: center; justify-content: space-between; color: var(--crayon); font: bold .82em/1 var(--font-sans) }
 .phrase { grid-column: span 2; font: 1em/1.14 var(--font-heading) }
+
+.his-drops, .his-drops > span { display: flex; align-items: center; gap: 1px; white-space: nowrap }
+
+.his-drops {
+  gap: .5em;
+  width: fit-content;
+  height: 100%;
+  margin: 0 auto;
+  padding-inline: .5em;
+  border-radius: var(--hand-cut);
+  background: var(--sheet);
+  box-shadow: 0 0 0 1px var(--anansi);
+  color: var(--anansi);
+  font-size: min(13px, 2.85cqw, 72cqh);
+}
+
+.his-drops > span { color: var(--crayon) }
+.pip:first-child { margin-left: .15em }
 
 button { cursor: pointer }
 button[aria-disabled="true"] { cursor: default; opacity: 1 }

@@ -1,6 +1,6 @@
 // A player's cards, which lie face up.
 import ./play
-import ./rules/card { Card }
+import ./rules/card { Card, Part }
 import ./rules/story { Player }
 
 pub view Hand(player: Player) {
@@ -26,6 +26,22 @@ pub view Hand(player: Player) {
       }
     </ul>
   </section>
+}
+
+// All that you need of his hand for counting ahead, in one line, for a screen that it's off.
+pub view HisDrops() {
+  <p class="his-drops">
+    <b>"He holds "</b>
+    if play.game.hands.his.is_empty() { "no cards" }
+    for part in Part.all {
+      cards = play.game.hands.his.filter(card => card.part == part)
+      if cards.is_empty() { continue }
+      <span class={part.name}>
+        "{part.name}{if cards.size > 1 { "s" } else { "" }} "
+        for card in cards key card.phrase() { <span class="pip">"{card.drop()} "</span> }
+      </span>
+    }
+  </p>
 }
 
 view YourCard(card: Card, place: Size) {

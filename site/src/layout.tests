@@ -149,10 +149,15 @@ test "at any size, each mark and number on a thread is on the screen and clear o
 
 const playing_parts = ".hand.you .phrase-card, .basket, .tally"
 
-// Scrolls down to your hand, and tells whether all of it and the threads are then on the screen.
+// Scrolls down to your hand first.
 fn fits_after_one_scroll(tab: BrowserTab, width: Int, height: Int) -> Bool {
   tab.scroll_by(css(".bubble"), 0.0, tab.bounding_box(css(".hand.you")).y)
-  tab.bounding_boxes(css(playing_parts))
+  fits(tab, width, height)
+}
+
+// Whether all of your hand, the threads and his drops are on the screen.
+fn fits(tab: BrowserTab, width: Int, height: Int) -> Bool {
+  tab.bounding_boxes(css("{playing_parts}, .his-drops"))
     .all(box => 0.0 <= box.x <= F64(width) - box.width and 0.0 <= box.y <= F64(height) - box.height)
 }
 
@@ -198,6 +203,37 @@ test "no line of his prompt starts with a comma or a full stop" {
     flags = tab.bounding_boxes(css(".unbroken .flag"))
     for i, pair in tab.bounding_boxes(css(".unbroken")) {
       expect pair.height < 1.5 * flags[i].height
+    }
+  }
+}
+
+test "on a phone, either way up, one screenful has the threads, your cards and his drops" {
+  set_time_limit(120s)
+  tab = open_game()
+  for (width, height) in [(375, 667), (390, 844), (667, 375)] {
+    tab.resize(width, height)
+    tab.visit("/?deal=77&moves=1c1a0b3a")
+    expect tab.count(css(".hand.you .phrase-card")) == 8
+    expect tab.texts(css(".his-drops")) == ["He holds beginning 3 middles 1 1 5 endings 3 5 5 7"]
+    expect if width > height {
+      fits_after_one_scroll(tab, width, height)
+    } else {
+      fits(tab, width, height)
+    }
+  }
+}
+
+test "his drops fit on any screen that his hand isn't beside the threads on, and cover nothing" {
+  set_time_limit(120s)
+  tab = open_game(deal: 3)
+  for (width, height) in screens {
+    tab.resize(width, height)
+    is_small = width <= 860 or height <= 450
+    expect tab.is_visible(css(".his-drops")) == is_small
+    if is_small {
+      line = tab.bounding_box(css(".his-drops"))
+      expect 0.0 <= line.x <= F64(width) - line.width
+      expect not tab.bounding_boxes(css("{playing_parts}, .bubble")).any(box => box.overlaps(line))
     }
   }
 }
