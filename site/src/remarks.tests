@@ -38,11 +38,11 @@ test "he admits it when you spoil his landing" {
 // A finished game in which you each kept this many stories.
 fn ended(yours: Int, his: Int) -> Game {
   hands = Hands {
-    yours: List.filled(3, beginning(1)) + List.filled_by(yours, i => ending(2 + i)),
-    his: List.filled_by(his, i => ending(4 - i)),
+    yours: List.filled(3, beginning(1)) + List.filled_by(yours, i => ending(3 + i)),
+    his: List.filled_by(his, i => ending(5 - i)),
   }
 
-  var game = Game([3, 4, 5], hands)
+  var game = Game([4, 5, 6], hands)
   while game.moves().first() is some(move) { game.play(move) }
   game
 }
@@ -92,8 +92,8 @@ test "he says that a kept story is over, and that only an ending may land" {
   game = ended(1, 0)
   expect about_misfit(:already_kept, middle(3), game.stories[0]).text
     == "That story is over, my friend."
-  expect about_misfit(:needs_ending, middle(3), game.stories[1]).text
-    == "3 words, and 3 knots to go. Very neat, but only an ending may touch the ground."
+  expect about_misfit(:needs_ending, middle(4), game.stories[1]).text
+    == "4 words, and 4 knots to go. Very neat, but only an ending may touch the ground."
 }
 
 // How far ahead you end if Anansi plays his best, and if he helps you. This tries every way that
@@ -121,7 +121,7 @@ test "at every turn, the hint gives the chances that trying every move finds" {
   var heard = Set<Text>()
   for seed in 0..300 {
     var rng = random.new(seed)
-    var game = Game([5, 6, 8], Hands { yours: small_hand(edit rng), his: small_hand(edit rng) })
+    var game = Game([6, 7, 9], Hands { yours: small_hand(edit rng), his: small_hand(edit rng) })
     while rng.choice(game.moves()) is some(move) {
       if game.turn == :you {
         truth = true_chances(game, move)

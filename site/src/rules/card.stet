@@ -5,14 +5,34 @@ pub const leg_count = 8
 
 pub type Part = beginning | middle | ending
 
-// Any reader would count this as one word: a letter, and then only letters and apostrophes.
-pub type Word = Text
-  where it.size > 0 and is_letter(it[0]) and it.bytes.all(byte => is_letter(byte) or byte == '\'')
+pub const longest_word = 14
 
-fn is_letter(byte: u8) -> Bool { byte is 'a'..='z' | 'A'..='Z' }
+// Any reader would count this as one word: a letter, and then only letters and apostrophes.
+pub type Word = Text where is_word(it.char_list())
+
+fn is_word(chars: [Char]) -> Bool {
+  1 <= chars.size <= longest_word
+    and is_letter(chars[0])
+    and chars.all(char => is_letter(char) or char == '\'')
+}
+
+// The signs for times and divide lie between À and ž too.
+fn is_letter(char: Char) -> Bool {
+  char is 'a'..='z' | 'A'..='Z' | 'À'..='ž' | 'ɛ' | 'Ɛ' | 'ɔ' | 'Ɔ' and char is not '×' | '÷'
+}
 
 // A card has no number of its own that could disagree with what is printed on it.
-pub data Card { part: Part, words: List<Word> } where 1 <= words.size <= leg_count
+pub data Card { part: Part, words: List<Word> }
+  where 1 <= words.size <= leg_count and has_right_ands(part, words)
+
+// A tale's only "and" joins the two deeds of its ending.
+pub fn has_right_ands(part: Part, words: [Word]) -> Bool {
+  ands = words.count(word => is_and(word))
+  if part != :ending { return ands == 0 }
+  ands == 1 and not is_and(words[0]) and not is_and(words[words.size - 1])
+}
+
+fn is_and(word: Str) -> Bool { word.lower_ascii() == "and" }
 
 pub fn Card.new(part: Part, phrase: Str) -> Card {
   claim result.part == part and result.phrase() == phrase
@@ -40,8 +60,9 @@ pub fn Card.drop(self) -> Int {
 // Nothing that's counted is a stray mark, or two words with a tab, a break or a dash between them.
 pub proof fn only_words_are_counted(card: Card) {
   claim every counted in card.phrase().split(' ') {
-    counted.bytes.any(byte => byte is 'a'..='z' | 'A'..='Z')
-      and not counted.bytes.any(byte => byte <= ' ' or byte == '-' or byte > '~')
+    counted.char_list().any(char => char is 'a'..='z' | 'A'..='Z' | 'À'..='ɛ')
+      and not counted.char_list()
+        .any(char => char <= ' ' or char is '-' | '~'..='¿' | '×' | '÷' or char > 'ɛ')
   }
 }
 

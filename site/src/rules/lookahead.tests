@@ -12,7 +12,7 @@ fn plain_lead(game: Game, player: Player, turns: Int) -> Int {
 
 test "the quick search agrees with trying every move" {
   var rng = random.new(each(0..150))
-  game = Game([5, 6, 8], Hands { yours: small_hand(edit rng), his: small_hand(edit rng) })
+  game = Game([6, 7, 9], Hands { yours: small_hand(edit rng), his: small_hand(edit rng) })
   for turns in [1, 2, 3, 4, to_the_end] {
     expect lead(game, :you, turns) == plain_lead(game, :you, turns)
   }

@@ -6,13 +6,13 @@ fn blah(part: Part, words: Size) -> Card { Card(part, "blah ".repeat(words).trim
 
 pub fn beginning(words: Size) -> Card { blah(:beginning, words) }
 pub fn middle(words: Size) -> Card { blah(:middle, words) }
-pub fn ending(words: Size) -> Card { blah(:ending, words) }
+pub fn ending(words: Size) -> Card { Card(:ending, "blah and" + " blah".repeat(words - 2)) }
 
 // A hand that's small enough for a test to try every move.
 pub fn small_hand(edit rng: Rng) -> List<Card> {
   var hand = List<Card>()
   for _ in 0..1 + rng.below(2) { hand.push(beginning(1 + rng.below(3))) }
   for _ in 0..rng.below(3) { hand.push(middle(1 + rng.below(4))) }
-  for _ in 0..rng.below(4) { hand.push(ending(2 + rng.below(3))) }
+  for _ in 0..rng.below(4) { hand.push(ending(3 + rng.below(3))) }
   hand
 }
