@@ -16,3 +16,10 @@ pub fn small_hand(edit rng: Rng) -> List<Card> {
   for _ in 0..rng.below(4) { hand.push(ending(3 + rng.below(3))) }
   hand
 }
+
+// A card that could be in a book. Each `n` below 676 gives a different one.
+pub fn nth_card(n: Int, part: Part, words: Size) -> Card {
+  name = "{if part == :beginning { "Z" } else { "z" }}ɔ{Char(u8('a' + n / 26))}{Char(u8('a' + n % 26))}"
+  rest = if part == :ending { " and" + " blah".repeat(words - 2) } else { " blah".repeat(words - 1) }
+  Card(part, name + rest)
+}

@@ -1,0 +1,88 @@
+// A player's own phrases, and the rules for writing one.
+import unicode
+import ./card { Card, Part, Word, has_right_ands, leg_count }
+import ./phrases { Hero }
+
+pub const book_limit = 60
+
+// Why Anansi won't take a phrase, in the order that he checks.
+pub type Refusal =
+  | bad_word(Text)
+  | wrong_length(words: Size)
+  | wrong_ands(Part)
+  | already_his
+  | already_yours
+  | book_full
+
+pub type Book { pub readonly cards: List<Card> }
+  claim @cards.size <= 60
+  claim every card in @cards { not is_his(card) }
+  claim every i, card in @cards {
+    every earlier in 0..i { wording(@cards[earlier]) != wording(card) }
+  }
+
+pub fn Book.new() -> Book { Book { cards: [] } }
+
+// What two cards share if they differ only in their part or their capitals. It goes by way of
+// capitals, since those of ı and ß don't lead back to them.
+pub fn wording(card: Card) -> Text { unicode.lower_simple(unicode.upper(card.phrase())) }
+
+const his_wordings: List<Text> =
+  (Hero.all.flat_map(phrases.beginnings) + phrases.middles + phrases.endings).map(wording)
+
+fn is_his(card: Card) -> Bool { his_wordings.has(wording(card)) }
+
+pub fn Book.has(self, card: Card) -> Bool {
+  wanted = wording(card)
+  @cards.any(kept => wording(kept) == wanted)
+}
+
+pub fn tidy(part: Part, typed: Str) -> Text {
+  words = unicode.words(unicode.trim(typed).trim_suffix("."))
+  phrase = words.join(" ").replace("’", "'").replace("‘", "'")
+  var rest = phrase[..]
+  first = rest.next_char() else return ""
+  "{if part == :beginning { unicode.upper_char(first) } else { unicode.lower_char(first) }}{rest}"
+}
+
+// The card that has just this phrase on it.
+fn printed(part: Part, phrase: Str) -> Card {
+  claim if succeeds { result.part == part and result.phrase() == phrase }
+
+  if phrase.is_empty() { fail Refusal.wrong_length(0) }
+  var words = List<Word>()
+  for word in phrase.split(' ') { words.push(Word.of(word) else fail Refusal.bad_word(word)) }
+  if words.size > leg_count { fail Refusal.wrong_length(words.size) }
+  if not has_right_ands(part, words) { fail Refusal.wrong_ands(part) }
+  proof parts_rejoin(phrase, phrase.parts(' '), " ")
+  Card { part, words }
+}
+
+// The card that `add` would add.
+pub fn Book.judge(self, part: Part, typed: Str) -> Card {
+  card = printed(part, tidy(part, typed))
+  if is_his(card) { fail Refusal.already_his }
+  if @has(card) { fail Refusal.already_yours }
+  if @cards.size == book_limit { fail Refusal.book_full }
+  card
+}
+
+pub fn Book.add(edit self, part: Part, typed: Str) {
+  spec before = old @cards
+  claim if fails { @cards == before }
+  claim if succeeds {
+    @cards.last() is some(card)
+      and @cards == before + [card]
+      and card.part == part
+      and card.phrase() == tidy(part, typed)
+  }
+
+  @cards.push(@judge(part, typed))
+}
+
+// A card's tale, with one of his phrases for each other part.
+pub fn sample_tale(card: Card) -> Text {
+  [Card(:beginning, "A tortoise"), Card(:middle, "sneezed"), Card(:ending, "bowed and vanished")]
+    .flat_map(his => if his.part == card.part { card.punctuated() } else { his.punctuated() })
+    .join(" ")
+}
