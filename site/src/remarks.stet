@@ -41,7 +41,7 @@ pub fn farewell(game: Game) -> Remark {
 
 // The most notable thing that a move did. A gift leaves the story where the other player can land
 // it, and a threat leaves it where only the mover can.
-type Effect = landing | gift | spoiler | threat | stranding | introduction(Hero) | detail
+type Effect = landing | gift | spoiler | threat | stranding | introduction(Hero?) | detail
 
 fn effect_of(before: Game, after: Game, mover: Player, place: Size) -> Effect {
   (was, now) = (before.stories[place], after.stories[place])
@@ -50,7 +50,7 @@ fn effect_of(before: Game, after: Game, mover: Player, place: Size) -> Effect {
   if not was.cards.is_empty() and before.has_ending(mover.other(), was.height) { return :spoiler }
   if after.has_ending(mover, now.height) { return :threat }
   if is_stranded(after, now) { return :stranding }
-  if was.cards.is_empty() and hero_of(now.cards) is some(hero) { return :introduction(hero) }
+  if was.cards.is_empty() { return :introduction(hero_of(now.cards)) }
   :detail
 }
 
@@ -73,7 +73,8 @@ table missed_turn(stuck: Player) -> Str {
 
 fn opinions(mover: Player, effect: Effect) -> (Face, List<Text>) {
   match (mover, effect) {
-    (_, :introduction(hero)) => (:smiling, [gossip(hero)])
+    (_, :introduction(some(hero))) => (:smiling, [gossip(hero)])
+    (_, :introduction(none)) => (:smiling, ["A stranger! And I thought I knew everybody."])
     (:you, :landing) =>
       (:delighted, ["Exactly! That one is yours.", "A perfect landing, my friend."])
     (:you, :gift) =>

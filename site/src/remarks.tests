@@ -81,6 +81,12 @@ test "he tells the truth about what your card did" {
     == "8 take away 4 is 4. I hadn't heard that part."
 }
 
+test "he greets a stranger" {
+  game = Game([10, 20, 21], Hands { yours: [beginning(2)], his: [middle(1), ending(3)] })
+  expect about_move(game, :you, first).text
+    == "10 take away 2 is 8. A stranger! And I thought I knew everybody."
+}
+
 test "he gives a landing to whoever made it" {
   expect your_remark([ending(8), middle(1)], [])
     == "8 take away 8 is 0. Exactly! That one is yours."

@@ -2,7 +2,7 @@
 import json { Json }
 import storage
 import widgets/dialog { Dialog }
-import ./art/heroes { Basket }
+import ./art/heroes { Basket, hero_or_stranger }
 import ./rules/phrases { Hero, hero_of }
 import ./rules/story { Story }
 
@@ -40,13 +40,13 @@ pub view Storybook(on.close) {
     </header>
     if @entries.is_empty() {
       <p class="blank">
-        <Basket class="portrait" rider={none}/>
+        <Basket class="portrait" rider={:nobody}/>
         "The pages are blank so far. Land a story, and it will be written here."
       </p>
     } else {
       <ol>
         for i, entry in @entries.reversed() key i {
-          <li><Basket class="portrait" rider={entry.hero}/>{entry.tale}</li>
+          <li><Basket class="portrait" rider={hero_or_stranger(entry.hero)}/>{entry.tale}</li>
         }
       </ol>
     }

@@ -1,7 +1,6 @@
 // A story that has landed, written out between the words with which Akan tellers open and close.
 import widgets/dialog { AlertDialog }
-import ./art/heroes { Basket }
-import ./rules/phrases { hero_of }
+import ./art/heroes { Basket, rider_of }
 import ./rules/story { Story }
 
 pub view Tale(story: Story, on.close) {
@@ -12,7 +11,7 @@ pub view Tale(story: Story, on.close) {
   // read. So a click outside does nothing, and the focus starts on the tale and not on the button.
   <AlertDialog class="page" aria-label={@title} aria-describedby="tale" on.close={on.close()}>
     <article class={if @is_yours { "you" } else { "anansi" }}>
-      <div class="sunburst"><Basket class="portrait" rider={hero_of(story.cards)}/></div>
+      <div class="sunburst"><Basket class="portrait" rider={rider_of(story.cards)}/></div>
       <h2>{@title}</h2>
       <p class="formula">
         "We do not really mean, we do not really mean, that what we say is true."

@@ -1,9 +1,8 @@
 // A story on its thread. Each word is written beside the knot that it lowered the story to.
-import ./art/heroes { Basket }
+import ./art/heroes { Basket, rider_of }
 import ./art/scenery { Cloud }
 import ./play { Count }
 import ./rules/card { Card }
-import ./rules/phrases { hero_of }
 import ./rules/story { Player, Story }
 
 const names = ["Left story", "Center story", "Right story"]
@@ -34,7 +33,7 @@ pub view Thread(place: Size) {
       <Cloud class="cloud"/>
       <Knots length={@story.length} reached={@story.height - @counted} destination={@destination}/>
       <Words story={@story} coming={@coming} counted={@counted}/>
-      <div class="basket"><Basket class="rider" rider={hero_of(@story.cards)}/></div>
+      <div class="basket"><Basket class="rider" rider={rider_of(@story.cards)}/></div>
     </div>
     <p class="tally" id="tally-{place}">
       if @is_hauled {

@@ -1,8 +1,19 @@
 // The characters that stories are about, each riding in a basket.
-import ../rules/phrases { Hero }
+import ../rules/card { Card }
+import ../rules/phrases { Hero, hero_of }
+
+pub type Rider = nobody | stranger | hero(Hero)
+
+pub fn rider_of(cards: [Card]) -> Rider {
+  if cards.is_empty() { :nobody } else { hero_or_stranger(hero_of(cards)) }
+}
+
+pub fn hero_or_stranger(named: Hero?) -> Rider {
+  if named is some(hero) { :hero(hero) } else { :stranger }
+}
 
 // An empty basket has a question mark in it, for a story that hasn't begun.
-pub view Basket(rider: Hero?, ...svg) {
+pub view Basket(rider: Rider, ...svg) {
   <svg viewBox="0 0 80 80" aria-hidden="true" ...>
     <g
       filter="url(#wobble)"
@@ -13,13 +24,13 @@ pub view Basket(rider: Hero?, ...svg) {
       stroke-linejoin="round"
     >
       <path d="M11 60 L40 14 L69 60" stroke="#8a5a33"/>
-      if rider is some(hero) {
-        <g class="hero" data-hero={hero.name}>
-          for i, (color, outline) in portrait(hero) key i { <path d={outline} fill={color}/> }
-        </g>
-      } else {
-        <path d={disc(40, 46, 14)} fill={white}/>
-        <path d="M35 41 C35 34 47 35 45 42 C44 45 40 45 40 49 M40 54 v0.3" stroke-width="2.8"/>
+      match rider {
+        :hero(hero) => <Figure name={hero.name} shapes={portrait(hero)}/>
+        :stranger => <Figure name="stranger" shapes={stranger + eyes(34, 46, 33)}/>
+        :nobody => {
+          <path d={disc(40, 46, 14)} fill={white}/>
+          <path d="M35 41 C35 34 47 35 45 42 C44 45 40 45 40 49 M40 54 v0.3" stroke-width="2.8"/>
+        }
       }
       <path d="M8 58 Q40 62 72 58 Q70 79 54 79 H26 Q10 79 8 58Z" fill="#e9a93c"/>
       <path
@@ -29,6 +40,12 @@ pub view Basket(rider: Hero?, ...svg) {
       />
     </g>
   </svg>
+}
+
+view Figure(name: Str, shapes: [Shape]) {
+  <g class="hero" data-hero={name}>
+    for i, (color, outline) in shapes key i { <path d={outline} fill={color}/> }
+  </g>
 }
 
 // A color to fill with, and an outline.
@@ -145,4 +162,13 @@ const frog: List<Shape> = [
   ),
   ("#e0656a", "M22 38 Q40 44 58 38 Q40 61 22 38Z"),
   (line, "M37 33 v1 M43 33 v1"),
+]
+
+// A traveler, in a cloak and a wide hat.
+const stranger: List<Shape> = [
+  ("#3f8fd0", "M18 62 C20 42 60 42 62 62Z"),
+  ("#b9764a", disc(40, 35, 15)),
+  ("#e0453a", "M28 21 C26 0 54 0 52 21Z M8 25 C18 14 62 14 72 25 C56 29 24 29 8 25Z"),
+  ("#f7c23c", "M28 13 Q40 16 52 13 V18 Q40 21 28 18Z"),
+  (line, "M34 42 q6 5 12 0 M40 50 v9"),
 ]

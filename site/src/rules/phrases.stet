@@ -111,8 +111,8 @@ pub fn beginnings(hero: Hero) -> List<Card> {
   introductions(hero).map(phrase => Card(:beginning, phrase))
 }
 
-// Who a story is about, once it has begun.
+// The first of his characters that a story's beginning names. A player's own may name none.
 pub fn hero_of(cards: [Card]) -> Hero? {
   card = try cards.first()
-  Hero.all.first_where(hero => card.words.any(word => word.lower_ascii() == hero.name))
+  card.words.filter_map(word => Hero.from_name(word.lower_ascii())).first()
 }

@@ -13,6 +13,11 @@ test "a beginning is the subject of the sentence, and names its own hero" {
   }
 }
 
+test "a player's beginning is about the first of his characters that it names, if any" {
+  expect hero_of([Card(:beginning, "A FROG on a tortoise")]) == :frog
+  expect hero_of([Card(:beginning, each("My cousin Zoë", "The goat's dentist", "Yamoah"))]) is none
+}
+
 test "a middle is one deed, and leaves the list of deeds open" {
   words = each(middles).words
   expect is_deed(words) and not words.has("and")
