@@ -4,7 +4,7 @@
 // (old_addresses.tests). That includes the moves that `is_lively` gets from tactics.stet.
 import random { Rng }
 import ./best_play { is_sure_win }
-import ./card { Card }
+import ./card { Card, Part }
 import ./game { Game, Hands, story_count }
 import ./phrases { Hero }
 import ./tactics { Mood, best_move, can_force_win }
@@ -12,9 +12,23 @@ import ./tactics { Mood, best_move, can_force_win }
 const shortest_thread = 13
 const longest_thread = 18
 
-const beginnings_each = 2
-const middles_each = 4
-const endings_each = 4
+table hand_size(part: Part) -> Size {
+  :beginning => 2
+  :middle    => 4
+  :ending    => 4
+}
+
+// The cards of a player's own that go into a deal, which are at most as many as one hand has.
+pub type OwnCards = List<Card> where Part.all.all(part => of_part(it, part).size <= hand_size(part))
+
+pub fn of_part(cards: [Card], part: Part) -> List<Card> { cards.filter(card => card.part == part) }
+
+// As many of a book's cards as a deal has room for.
+pub fn draw(book: [Card], edit rng: Rng) -> OwnCards {
+  rng.sample(of_part(book, :beginning), hand_size(:beginning))
+    + rng.sample(of_part(book, :middle), hand_size(:middle))
+    + rng.sample(of_part(book, :ending), hand_size(:ending))
+}
 
 // Many shuffles are lost from the start, or so cagey that hardly a story lands. Anansi is too good
 // a host to deal those, so he shuffles again.
@@ -24,7 +38,19 @@ pub fn deal(seed: u32) -> Game {
 
   var rng = random.new(seed)
   loop {
-    game = shuffle(edit rng)
+    game = shuffle([], edit rng)
+    if is_lively(game) and can_force_win(game) { return game }
+  }
+}
+
+// A deal that has these cards in place of some of his.
+pub fn deal_with(seed: u32, own: OwnCards) -> Game {
+  claim is_sure_win(result) and is_fresh(result)
+
+  if own.is_empty() { return deal(seed) }
+  var rng = random.new(seed)
+  loop {
+    game = shuffle(own, edit rng)
     if is_lively(game) and can_force_win(game) { return game }
   }
 }
@@ -43,26 +69,35 @@ fn is_lively(take game: Game) -> Bool {
   game.score(:you) + game.score(:anansi) >= 2
 }
 
-fn shuffle(edit rng: Rng) -> Game {
+fn shuffle(own: OwnCards, edit rng: Rng) -> Game {
   claim is_fresh(result)
 
   var beginnings = List<Card>()
-  for hero in rng.sample(Hero.all, 2 * beginnings_each) {
+  for hero in rng.sample(Hero.all, room_for_his(own, :beginning)) {
     invariant every card in beginnings { card.part == :beginning }
 
     beginnings.append(rng.sample(phrases.beginnings(hero), 1))
   }
 
   var hands = Hands { yours: [], his: [] }
-  share(beginnings, edit hands)
-  prove beginnings[..2].has(hands.yours[0])
-  share(rng.sample(phrases.middles, 2 * middles_each), edit hands)
-  share(rng.sample(phrases.endings, 2 * endings_each), edit hands)
+  share(mixed(beginnings, of_part(own, :beginning), edit rng), edit hands)
+  middles = rng.sample(phrases.middles, room_for_his(own, :middle))
+  share(mixed(middles, of_part(own, :middle), edit rng), edit hands)
+  endings = rng.sample(phrases.endings, room_for_his(own, :ending))
+  share(mixed(endings, of_part(own, :ending), edit rng), edit hands)
 
   lengths = List.filled_by(longest_thread - shortest_thread + 1, i => shortest_thread + i)
   game = Game(rng.sample(lengths, story_count), hands)
   prove game.stories[0].takes(game.hands.yours[0])
   game
+}
+
+fn room_for_his(own: OwnCards, part: Part) -> Size { 2 * hand_size(part) - of_part(own, part).size }
+
+// Slips each card into the pile at a random place, so that either hand may get it.
+fn mixed(take pile: List<Card>, cards: [Card], edit rng: Rng) -> List<Card> {
+  for card in cards { pile.insert(rng.below(pile.size + 1), card) }
+  pile
 }
 
 // Gives each player half of the cards, with the shortest first.

@@ -19,7 +19,28 @@ pub fn small_hand(edit rng: Rng) -> List<Card> {
 
 // A card that could be in a book. Each `n` below 676 gives a different one.
 pub fn nth_card(n: Int, part: Part, words: Size) -> Card {
-  name = "{if part == :beginning { "Z" } else { "z" }}ɔ{Char(u8('a' + n / 26))}{Char(u8('a' + n % 26))}"
-  rest = if part == :ending { " and" + " blah".repeat(words - 2) } else { " blah".repeat(words - 1) }
+  name =
+    "{if part == :beginning { "Z" } else { "z" }}ɔ{Char(u8('a' + n / 26))}{Char(u8('a' + n % 26))}"
+  rest = if part == :ending {
+    " and" + " blah".repeat(words - 2)
+  } else {
+    " blah".repeat(words - 1)
+  }
+
   Card(part, name + rest)
+}
+
+pub fn cards_of(part: Part, count: Size, words: Size) -> List<Card> {
+  List.filled_by(count, n => nth_card(100 * Int(part) + n, part, words))
+}
+
+// From 1 to 20 cards, of any parts and lengths.
+pub fn random_book(edit rng: Rng) -> List<Card> {
+  var cards = List<Card>()
+  for n in 0..rng.between(1, 20) {
+    part = Part.all[rng.below(3)]
+    cards.push(nth_card(n, part, rng.between(if part == :ending { 3 } else { 1 }, 8)))
+  }
+
+  cards
 }
