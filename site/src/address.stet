@@ -1,12 +1,11 @@
 // The game is kept in the page's address, so that it survives a reload and can be sent to a friend.
 import router
+import ./rules/deal_name
 import ./rules/history { History }
 
-pub fn read() -> History? { History.replay(try seed(), moves()) }
-
-fn seed() -> u32? {
-  number = try router.query("deal")
-  u32.of(try number.to_int())
+pub fn read() -> History? {
+  (seed, own) = try deal_name.read(try router.query("deal"))
+  History.replay(seed, moves(), own: own)
 }
 
 fn moves() -> Text { router.query("moves") else "" }
@@ -15,8 +14,8 @@ pub type Loss = nothing | part | everything
 
 // How much of the game in the address is missing from the one that was opened for it.
 pub fn loss(opened: History) -> Loss {
-  if router.query("deal") is none { return :nothing }
-  if seed() is none { return :everything }
+  name = router.query("deal") else return :nothing
+  if deal_name.read(name) is none { return :everything }
   if opened.notation() != moves() or has_two("deal") or has_two("moves") { :part } else { :nothing }
 }
 
@@ -28,5 +27,5 @@ fn has_two(name: Str) -> Bool {
 }
 
 pub fn write(history: History) {
-  router.replace("?deal={history.seed}&moves={history.notation()}")
+  router.replace("?deal={deal_name.write(history.seed, history.own)}&moves={history.notation()}")
 }

@@ -79,3 +79,34 @@ test "he opens by saying how much of the address he could follow" {
     expect said(tab) == opening
   }
 }
+
+const with_phrases =
+  "/?deal=own.77.b-My-cousin-Zo%C3%AB.m-ate-K%C9%94fi%27s-homework.e-sighed-and-took-the-bus.end"
+
+test "an address brings its own phrases" {
+  tab = open_address(with_phrases)
+  for phrase in ["My cousin Zoë", "ate Kɔfi's homework", "sighed and took the bus"] {
+    expect tab.texts(css(".phrase")).has(phrase)
+  }
+
+  expect said(tab) == greeting.text and tab.address() == "{with_phrases}&moves="
+}
+
+test "he can't read an address that's cut short anywhere in its phrases" {
+  set_time_limit(120s)
+  tab = open_game()
+  for size in "/?deal=".size + each(0..4)..with_phrases.size by 4 {
+    tab.visit(with_phrases[..size])
+    expect said(tab) == unreadable and tab.count(css(".phrase")) == 20
+  }
+}
+
+test "he can't read an address whose phrases couldn't have been written and dealt" {
+  listed = each("m-ran-all-the-way-to-the-big-blue-sea", "b-Ama.b-Kofi.b-Yaw", "m-ran.m-ran")
+  expect said(open_address("/?deal=own.77.{listed}.end&moves=")) == unreadable
+}
+
+test "with its phrases whole, an address's damaged moves are followed up to the fault" {
+  tab = open_address("{with_phrases}&moves=0a0b9z")
+  expect said(tab) == blew_away and tab.address() == "{with_phrases}&moves=0a0b"
+}

@@ -1,5 +1,6 @@
 // Steps that the page tests share. They play deal 2, whose threads have 13, 17 and 15 knots.
 import test_tabs { BrowserTab, css, open_tab, wait }
+import ./rules/deal_name
 import ./rules/game { Game, Move }
 import ./rules/history { History }
 
@@ -24,8 +25,9 @@ pub fn put(tab: BrowserTab, phrase: Str, story: Str) {
 // The game as the tab's address has it.
 pub fn game_in(tab: BrowserTab) -> Game {
   (start, moves) = tab.address().cut_text("&moves=")
-  deal = start.strip_prefix("/?deal=")?.to_int() else panic("the address has a deal")
-  History.replay(u32(deal), moves else "").game
+  name = start.strip_prefix("/?deal=")?.percent_decode() else panic("the address has a deal")
+  (seed, own) = deal_name.read(name) else panic("the page wrote it")
+  History.replay(seed, moves else "", own: own).game
 }
 
 // A move of yours, as the card and the thread to press.

@@ -1,5 +1,5 @@
-// An address that opens a game today opens that same game for good. It holds only a deal's number
-// and the places of the cards played, so the phrases, the dealing and the notation are part of it.
+// An address that opens a game today opens that same game for good. It holds only a deal's name
+// and the places of the cards played, so his phrases, the dealing and the notation are part of it.
 //
 // If one of these fails, undo the change, and don't record a new fingerprint. Other phrases or
 // another way of dealing need a new kind of address, beside this one.
@@ -7,9 +7,12 @@ import codec
 import random
 import sha256
 import ./card { Card }
+import ./deal { draw }
+import ./deal_name
 import ./game { Game }
 import ./history { History }
 import ./phrases { Hero }
+import ./samples { random_book }
 
 fn fingerprint(lines: [Text]) -> Text { codec.hex(sha256.sha256(lines.join("\n"))[..8]) }
 
@@ -53,4 +56,19 @@ fn fingerprint_of_deals(seeds: [Int]) -> Text {
 test "the dealing and the notation never change, or addresses that people have kept would open other games" {
   set_time_limit(120s)
   for (seeds, recorded) in pinned_deals { expect fingerprint_of_deals(seeds) == recorded }
+}
+
+test "deals with a player's phrases never change, or addresses that people have kept would open other games" {
+  set_time_limit(120s)
+  var lines = List<Text>(), rng = random.new(0)
+  for _ in 0..150 {
+    name = deal_name.write(u32(rng.below(100_000)), draw(random_book(edit rng), edit rng))
+    (seed, own) = deal_name.read(name) else panic("{name} no longer opens")
+    var history = History(seed, own: own)
+    lines.push("{name} opens {described(history.game)}")
+    while rng.choice(history.game.moves()) is some(move) { history.play(move) }
+    lines.push("{history.notation()} leads to {described(history.game)}")
+  }
+
+  expect fingerprint(lines) == "fd6aa391784380cb"
 }

@@ -1,0 +1,36 @@
+import random
+import ./deal { draw }
+import ./samples { random_book }
+
+test "a deal's name reads back, and no start of it names a deal" {
+  var rng = random.new(each(0..100))
+  (seed, own) = (u32(rng.below(100_000)), draw(random_book(edit rng), edit rng))
+  name = write(seed, own)
+  expect read(name) == (seed, own)
+  for size in 0..name.size { expect read(name.first_bytes(size)) is none }
+}
+
+test "a phrase isn't taken for the end of the name" {
+  expect read("own.7.m-end.b-End-o'Kɔ.end")
+    == (7, [Card(:middle, "end"), Card(:beginning, "End o'Kɔ")])
+  expect read("own.7.m-end") is none
+}
+
+test "a name can't have phrases that couldn't have been written and dealt" {
+  expect read("own.7.b-Ama.b-Kofi.m-a.m-b.m-c.m-ran-all-the-way-to-the-big-sea.end") is not none
+  for listed in [
+    "", "m", "m-", "x-ran", "m-ran.", "m-ate-3-yams", "m-extraordinarily",
+    "m-ran-all-the-way-to-the-big-blue-sea", "e-went-home", "b-Kofi-and-Ama", "m-sneezed",
+    "m-ran.m-ran", "b-Ran.m-ran", "b-Ama.b-Kofi.b-Yaw", "m-a.m-b.m-c.m-d.m-e",
+    "e-a-and-b.e-a-and-c.e-a-and-d.e-a-and-e.e-a-and-f",
+    "b-ama", "m-Ran", "m-ran--off", "m-ran off", "m-ate-Ama’s",
+  ] {
+    expect read("own.7.{listed}.end") is none
+  }
+
+  expect read(each("own.7.end", "own..m-ran.end", "own.4294967296.m-ran.end")) is none
+}
+
+test "any text is read without a panic" (listed: Text) {
+  if read("own.7.{listed}.end") is some((seed, own)) { expect seed == 7 and not own.is_empty() }
+}
