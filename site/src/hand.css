@@ -52,6 +52,8 @@ li:nth-child(3n + 2) { --tilt: .3deg }
   transition: scale .15s, rotate .15s, box-shadow .15s, background-color .3s;
 }
 
+.loose { width: 11em }
+
 .drop, .pip {
   width: 1.35em;
   border-radius: 50% 45% 52% 46%;

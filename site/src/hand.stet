@@ -60,6 +60,11 @@ view YourCard(card: Card, place: Size) {
   </button>
 }
 
+// A card that isn't in a hand.
+pub view LooseCard(card: Card) {
+  <div class="phrase-card loose {card.part.name}"><Face card={card}/></div>
+}
+
 view Face(card: Card) {
   <span class="drop">"{card.drop()}"</span>
   <span class="part">

@@ -1,6 +1,7 @@
 // What Anansi says. He teases, but he never says anything untrue about the game.
 import ./art/spider { Face }
-import ./rules/card { Card }
+import ./rules/book { Refusal, book_limit }
+import ./rules/card { Card, longest_word }
 import ./rules/chances { gives_up_win, your_chances }
 import ./rules/game { Game, Move }
 import ./rules/phrases { Hero, hero_of }
@@ -143,6 +144,24 @@ pub fn about_misfit(misfit: Misfit, card: Card, story: Story) -> Remark {
     :below_ground => "{sum} That would bury the poor thing!"
     :needs_ending => "{sum} Very neat, but only an ending may touch the ground."
     :falls_short => "{sum} An ending has to reach the ground exactly."
+  })
+}
+
+pub const invitation =
+  Remark(:sly, "I'll count your words, but I can't judge your grammar. That's up to you.")
+
+pub const phrase_added = Remark(:delighted, "It's in your book. I wish I had thought of it.")
+
+pub fn about_refusal(refusal: Refusal) -> Remark {
+  Remark(:thinking, match refusal {
+    :bad_word(word) =>
+      "I can't count “{word}”. A word is a letter, then letters and apostrophes, {longest_word} characters at most."
+    :wrong_length(words) => "That's {words} words. A card has one to eight words, as I have eight legs."
+    :wrong_ands(:ending) => "An ending needs exactly one “and”, and it can't come first or last."
+    :wrong_ands(_) => "Only an ending may have an “and”."
+    :already_his => "A fine phrase, but it's already one of mine."
+    :already_yours => "That one is already in your book."
+    :book_full => "Your book holds {book_limit} phrases at most. Remove one to make room."
   })
 }
 

@@ -1,7 +1,7 @@
 import random
 import test_tabs { BrowserTab, css, role, wait }
 import ./rules/tactics { best_move }
-import ./visits { game_in, lose, open_game, take_turn, take_turns, turn_for, win }
+import ./visits { crash, game_in, lose, open_game, take_turn, take_turns, turn_for, win }
 
 with test_tabs
 
@@ -60,13 +60,6 @@ test "you're told of a story that couldn't be saved, and it's saved once there's
   win(tab)
   tab.reload()
   expect read_book(tab).size == 3
-}
-
-// A browser that's killed can lose its last minute of local storage, so this loses all of it.
-fn crash(tab: BrowserTab) {
-  for key in tab.stored_keys(:local) { tab.store(:local, key, none, is_heard: false) }
-  tab.reload()
-  tab.click("Turn sound off")
 }
 
 test "a story that you have just landed outlasts a crash" {

@@ -2,6 +2,7 @@
 import icons { Icon }
 import widgets/dialog
 import ./help { Help }
+import ./my_phrases { MyPhrases }
 import ./play
 import ./preferences
 import ./rules/tactics { Mood }
@@ -23,6 +24,7 @@ action ask_for_new_deal() {
 
 pub view Toolbar() {
   var shows_storybook = false
+  var shows_phrases = false
   var shows_help = false
 
   <div class="toolbar">
@@ -44,6 +46,7 @@ pub view Toolbar() {
       </select>
       <button on.click={ask_for_new_deal()}><Icon name={icons.shuffle}/>"New deal"</button>
       <button on.click={@shows_storybook = true}><Icon name={icons.book_open}/>"Storybook"</button>
+      <button on.click={@shows_phrases = true}><Icon name={icons.pencil}/>"My phrases"</button>
       <button on.click={@shows_help = true}><Icon name={icons.scroll_text}/>"Rules"</button>
       <button
         aria-label={if preferences.is_muted { "Turn sound on" } else { "Turn sound off" }}
@@ -54,6 +57,7 @@ pub view Toolbar() {
     </div>
   </div>
   if @shows_storybook { <Storybook on.close={@shows_storybook = false}/> }
+  if @shows_phrases { <MyPhrases on.close={@shows_phrases = false}/> }
   if @shows_help { <Help on.close={@shows_help = false}/> }
   <dialog.ConfirmDialog/>
 }

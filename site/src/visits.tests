@@ -1,5 +1,6 @@
 // Steps that the page tests share. They play deal 2, whose threads have 13, 17 and 15 knots.
 import test_tabs { BrowserTab, css, open_tab, wait }
+import ./rules/card { Card }
 import ./rules/deal_name
 import ./rules/game { Game, Move }
 import ./rules/history { History }
@@ -83,4 +84,38 @@ pub fn lose(tab: BrowserTab) {
     ("panicked", "Center"),
     ("shrugged and sprouted", "Center"),
   ])
+}
+
+pub const three_phrases: List<Card> = [
+  Card(:beginning, "My cousin Zoë"),
+  Card(:middle, "ate Kɔfi's homework"),
+  Card(:ending, "sighed and took the bus"),
+]
+
+// The phrase book has to be open.
+pub fn add_phrase(tab: BrowserTab, part: Str, typed: Str) {
+  tab.click(part)
+  tab.type("Your phrase", typed)
+  tab.click("Add")
+}
+
+pub fn write_book(tab: BrowserTab, cards: [Card]) {
+  tab.click("My phrases")
+  for card in cards { add_phrase(tab, card.part.name, card.phrase()) }
+  tab.click("Close")
+}
+
+// The phrases in the book, sorted.
+pub fn book_in(tab: BrowserTab) -> List<Text> {
+  tab.click("My phrases")
+  phrases = tab.texts(css(".written .wording")).sorted()
+  tab.click("Close")
+  phrases
+}
+
+// A browser that's killed can lose its last minute of local storage, so this loses all of it.
+pub fn crash(tab: BrowserTab) {
+  for key in tab.stored_keys(:local) { tab.store(:local, key, none, is_heard: false) }
+  tab.reload()
+  tab.click("Turn sound off")
 }

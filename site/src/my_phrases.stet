@@ -1,0 +1,102 @@
+// Where you write your own phrases.
+import widgets/dialog { Dialog }
+import ./art/spider { Spider }
+import ./hand { LooseCard }
+import ./phrase_book
+import ./remarks { Remark }
+import ./rules/book { book_limit, sample_tale }
+import ./rules/card { Card, Part }
+
+table explanation(part: Part) -> Str {
+  :beginning => "says who the story is about, like “A tortoise”."
+  :middle    => "is one thing that they did, like “sneezed”."
+  :ending    => "is two more, joined by “and”, like “bowed and vanished”."
+}
+
+pub view MyPhrases(on.close) {
+  var part = Part.beginning
+  var typed = ""
+  var remark: Remark = remarks.invitation
+  live cards = phrase_book.book.cards
+
+  fn add_typed() {
+    phrase_book.add(@part, @typed) catch refusal {
+      @remark = remarks.about_refusal(refusal)
+      return
+    }
+
+    @remark = remarks.phrase_added
+    @typed = ""
+  }
+
+  <Dialog class="page book" aria-label="Your phrase book" on.close={on.close()}>
+    <header>
+      <h2>"Phrase book"</h2>
+      <button class="primary" on.click={on.close()}>"Close"</button>
+    </header>
+    <form
+      on.submit={
+        add_typed()
+        Window.focus("typed")
+      }
+    >
+      <fieldset aria-label="Part">
+        for choice in Part.all {
+          <label class={choice.name}>
+            <input
+              type="radio"
+              name="part"
+              aria-label={choice.name}
+              aria-description={explanation(choice)}
+              checked={@part == choice}
+              on.change={@part = choice}
+            />
+            <span><mark>{choice.name}</mark>" {explanation(choice)}"</span>
+          </label>
+        }
+      </fieldset>
+      <div class="entry">
+        <input
+          id="typed"
+          aria-label="Your phrase"
+          placeholder="Type your {@part.name}"
+          autocomplete="off"
+          autofocus
+          value={edit @typed}
+          on.input={@remark = remarks.invitation}
+        />
+        <button disabled={phrase_book.is_loading}>"Add"</button>
+      </div>
+    </form>
+    <div class="verdict">
+      <Spider class="judge" face={@remark.face} counted={0} is_hauling={false}/>
+      <p role="status">{@remark.text}</p>
+    </div>
+    if acceptable(@part, @typed) is some(card) {
+      <div class="preview"><LooseCard card={card}/><p class="sample">{sample_tale(card)}</p></div>
+    }
+    <section class="written" aria-label="In your book" tabindex="-1">
+      <h3>"In your book: {@cards.size} of {book_limit}"</h3>
+      if @cards.is_empty() { <p>"You haven't written any yet."</p> }
+      <Phrases cards={@cards.reversed()} verb="Remove" on.choose={phrase_book.remove(value)}/>
+    </section>
+  </Dialog>
+}
+
+fn acceptable(part: Part, typed: Str) -> Card? {
+  phrase_book.book.judge(part, typed) catch _ { return none }
+}
+
+view Phrases(cards: [Card], verb: Str, on.choose: Card) {
+  <ul>
+    for card in cards key card.phrase() {
+      <li class={card.part.name}>
+        <div>
+          <p class="wording">{card.phrase()}</p>
+          <small>"{card.part.name}, drops {card.drop()}"</small>
+        </div>
+        <button aria-label="{verb} {card.phrase()}" on.click={on.choose(card)}>{verb}</button>
+      </li>
+    }
+  </ul>
+}

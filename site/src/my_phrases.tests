@@ -1,0 +1,100 @@
+import test_tabs { BrowserTab, css, wait }
+import ./visits { add_phrase, book_in, open_game, three_phrases }
+
+with test_tabs
+
+fn verdict(tab: BrowserTab) -> Text { tab.texts(css(".verdict p")).join("") }
+
+test "a phrase shows its card and a sample as it's typed, and is still there after a reload" {
+  tab = open_game()
+  tab.click("My phrases")
+  expect tab.is_visible("You haven't written any yet.") and not tab.is_visible(css(".preview"))
+  for (part, typed, drop, phrase, sample) in [
+    (
+      "beginning",
+      "  my   cousin Zoë ",
+      "3",
+      "My cousin Zoë",
+      "My cousin Zoë sneezed, bowed and vanished.",
+    ),
+    (
+      "middle",
+      "Ate Kɔfi’s homework",
+      "3",
+      "ate Kɔfi's homework",
+      "A tortoise ate Kɔfi's homework, bowed and vanished.",
+    ),
+    (
+      "ending",
+      "sighed and took the bus.",
+      "5",
+      "sighed and took the bus",
+      "A tortoise sneezed, sighed and took the bus.",
+    ),
+  ] {
+    tab.click(part)
+    tab.type("Your phrase", typed)
+    expect tab.texts(css(".preview .drop, .preview .part, .preview .phrase, .sample"))
+      == [drop, part, phrase, sample]
+    tab.press("enter")
+    expect tab.value("Your phrase") == ""
+  }
+
+  tab.reload()
+  expect book_in(tab) == three_phrases.map(card => card.phrase())
+  tab.click("My phrases")
+  expect tab.texts(css(".written small")).sorted()
+    == ["beginning, drops 3", "ending, drops 5", "middle, drops 3"]
+  tab.click("Remove ate Kɔfi's homework")
+  expect tab.is_visible("In your book: 2 of 60")
+  tab.reload()
+  expect book_in(tab) == ["My cousin Zoë", "sighed and took the bus"]
+}
+
+test "he says which rule a phrase breaks, and leaves it to be corrected" {
+  set_time_limit(120s)
+  tab = open_game()
+  tab.click("My phrases")
+  add_phrase(tab, "middle", "ate a sandwich")
+  word = "A word is a letter, then letters and apostrophes, 14 characters at most."
+  length = "A card has one to eight words, as I have eight legs."
+  one_and = "An ending needs exactly one “and”, and it can't come first or last."
+  for (part, typed, answer) in [
+    ("middle", "ate 3 yams", "I can't count “3”. {word}"),
+    ("middle", "was long-winded", "I can't count “long-winded”. {word}"),
+    ("middle", "sang <b>loudly</b>", "I can't count “<b>loudly</b>”. {word}"),
+    ("middle", "ate an extraordinarily big yam", "I can't count “extraordinarily”. {word}"),
+    ("middle", "", "That's 0 words. {length}"),
+    ("middle", "ran all the way to the big blue sea", "That's 9 words. {length}"),
+    ("beginning", "Kofi AND Ama", "Only an ending may have an “and”."),
+    ("ending", "went home", "{one_and}"),
+    ("ending", "and went home", "{one_and}"),
+    ("ending", "ate and drank and slept", "{one_and}"),
+    ("middle", "SNEEZED", "A fine phrase, but it's already one of mine."),
+    ("beginning", "ate a SANDWICH", "That one is already in your book."),
+  ] {
+    add_phrase(tab, part, typed)
+    expect verdict(tab) == answer
+    expect tab.value("Your phrase") == typed and not tab.is_visible(css(".preview"))
+  }
+
+  add_phrase(tab, "middle", "tickled the hippopotamuses")
+  add_phrase(tab, "middle", "ran all the way to the big sea")
+  expect tab.is_visible("In your book: 3 of 60")
+}
+
+test "typing a 3 doesn't choose a thread" {
+  tab = open_game()
+  tab.click("Auntie Python")
+  tab.click("My phrases")
+  tab.press_in("Your phrase", "3")
+  add_phrase(tab, "middle", "ran")
+  tab.click("Remove ran")
+  tab.press("3")
+  tab.press("escape")
+  wait(30s)
+  expect tab.count(css(".told")) == 0
+  tab.press("3")
+  wait(30s)
+  expect tab.count(css("#thread-2 .told")) > 0
+}

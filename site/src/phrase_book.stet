@@ -1,0 +1,37 @@
+// Your own phrases, kept in this browser.
+import json { Json }
+import storage
+import ./rules/book { Book, wording }
+import ./rules/card { Card, Part }
+
+data Written { added: Moment, part: Part, phrase: Text }
+Written is Json
+
+// As in the storybook, each has its own record. So it's on disk at once, and one that can't be read
+// takes no other with it.
+live saved = storage.records<Written>("phrases")
+
+pub live is_loading = @saved.is_loading
+pub live book: Book = book_of(@saved.all.values())
+
+// What's saved may have come from another version, or from two tabs at once, so it's judged again.
+fn book_of(records: [Written]) -> Book {
+  var found = Book()
+  for record in records.sorted_by(it => it.added) {
+    found.add(record.part, record.phrase) catch _ { continue }
+  }
+
+  found
+}
+
+// Fails with Anansi's Refusal.
+pub fn add(part: Part, typed: Str) {
+  card = @book.judge(part, typed)
+  @saved.set(wording(card), Written { added: Clock.now(), part, phrase: card.phrase() })
+}
+
+pub fn remove(card: Card) {
+  for key, record in copy @saved.all {
+    if book_of([record]).has(card) { @saved.remove(key) }
+  }
+}

@@ -1,0 +1,66 @@
+import test_tabs { css, role, wait }
+import ./rules/samples { cards_of }
+import ./visits { add_phrase, book_in, crash, open_game, three_phrases, write_book }
+
+with test_tabs
+
+test "a phrase that you have just written outlasts a crash" {
+  tab = open_game()
+  longest = Card(:middle, "{"ɔ".repeat(14)} ".repeat(8).trim())
+  write_book(tab, [longest])
+  crash(tab)
+  expect book_in(tab) == [longest.phrase()]
+}
+
+test "two tabs that are open at once both write in the book" {
+  (first, second) = (open_game(), open_game())
+  first.click("My phrases")
+  second.click("My phrases")
+  add_phrase(first, "middle", "ran")
+  add_phrase(second, "middle", "hid")
+  add_phrase(second, "beginning", "Ran")
+  add_phrase(first, "middle", "sat")
+  first.click("Remove hid")
+  for tab in [first, second] { expect tab.texts(css(".wording")).sorted() == ["ran", "sat"] }
+}
+
+test "you're told of a phrase that couldn't be saved, and it's saved once there's room" {
+  tab = open_game()
+  tab.set_storage_full(true)
+  write_book(tab, three_phrases[..1])
+  expect tab.has_text(role(:alert), "couldn't be saved")
+  tab.set_storage_full(false)
+  write_book(tab, three_phrases[1..])
+  tab.reload()
+  expect book_in(tab).size == 3
+}
+
+test "a saved phrase that can't be read, or breaks a rule, is left out and takes no other with it" {
+  tab = open_game()
+  write_book(tab, three_phrases)
+  key = "phrases/sighed and took the bus"
+  (good, bad) = each(("ending", "moral"), (" and", ""), ("bus", "number-9"), ("\{", ""))
+  record = tab.stored_file(key) else panic("it was saved")
+  tab.store_file(key, record.text().replace(good, bad).bytes)
+  tab.reload()
+  expect book_in(tab) == ["My cousin Zoë", "ate Kɔfi's homework"]
+}
+
+test "a 61st phrase is refused, and one that another tab saved at that moment waits for room" {
+  set_time_limit(120s)
+  tab = open_game()
+  cards = Part.all.flat_map(part => cards_of(part, 20, 8))
+  write_book(tab, cards)
+  tab.click("My phrases")
+  add_phrase(tab, "middle", "fed the moon")
+  expect tab.is_visible("Your book holds 60 phrases at most. Remove one to make room.")
+
+  wait(1ms)
+  tab.store_file(
+    "phrases/ran",
+    json.encode(Written { added: Clock.now(), part: :middle, phrase: "ran" }).bytes,
+  )
+  expect tab.texts(css(".wording")).sorted() == cards.map(card => card.phrase()).sorted()
+  tab.click("Remove {cards[0].phrase()}")
+  expect tab.is_visible("In your book: 60 of 60") and tab.is_visible("Remove ran")
+}
