@@ -1,12 +1,15 @@
 // The game is kept in the page's address, so that it survives a reload and can be sent to a friend.
 import router
+import ./rules/deal { OwnCards }
 import ./rules/deal_name
 import ./rules/history { History }
 
 pub fn read() -> History? {
-  (seed, own) = try deal_name.read(try router.query("deal"))
+  (seed, own) = try named_deal()
   History.replay(seed, moves(), own: own)
 }
+
+pub fn named_deal() -> (u32, OwnCards)? { deal_name.read(try router.query("deal")) }
 
 fn moves() -> Text { router.query("moves") else "" }
 
@@ -14,8 +17,8 @@ pub type Loss = nothing | part | everything
 
 // How much of the game in the address is missing from the one that was opened for it.
 pub fn loss(opened: History) -> Loss {
-  name = router.query("deal") else return :nothing
-  if deal_name.read(name) is none { return :everything }
+  if router.query("deal") is none { return :nothing }
+  if named_deal() is none { return :everything }
   if opened.notation() != moves() or has_two("deal") or has_two("moves") { :part } else { :nothing }
 }
 

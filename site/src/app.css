@@ -39,6 +39,8 @@ h1 { grid-area: title; align-self: start; margin: calc(var(--knot) * .7) 0 0; ro
 .glance { grid-area: glance; display: none; container-type: size; z-index: 1 }
 .threads { grid-area: threads; display: grid; grid-template-columns: repeat(3, 1fr) }
 
+.dealing :is(.yours, .his, .glance, .threads) { visibility: hidden }
+
 .earth { grid-area: earth; position: relative; z-index: -1; min-height: 104px }
 footer { grid-area: earth; margin-top: 58px }
 

@@ -16,7 +16,7 @@ view Page() {
   <main class="light" on.keydown={keys.press(event)}>
     <CrayonFilters/>
     <Sky/>
-    <div class="scene">
+    <div class="scene" class.dealing={play.phase == :dealing}>
       <h1>
         <span class="sr-only">"Anansi Counts Every Word"</span>
         <Lettering class="name" text="ANANSI"/>

@@ -40,6 +40,7 @@ view Legend() {
 // What's going on, or what you can do about it.
 fn prompt() -> Text {
   match play.phase {
+    :dealing => "Let me shuffle…"
     :choosing => match play.held_card {
       none if not play.history.has_begun() => "You go first. Pick a green beginning from your hand."
       none => "Your turn. Pick a card from your hand."

@@ -9,6 +9,7 @@ button { flex: none }
 form { display: grid; gap: .6rem; max-width: none; margin: .8rem 0 0 }
 fieldset { display: grid; gap: .3rem; margin: 0; padding: 0; border: 0 }
 label { font-weight: normal }
+.written label { margin-block: .5rem }
 mark { padding: 0 .25em; background: var(--wash); color: var(--crayon); font-weight: bold }
 
 .entry, .verdict, .preview, li { display: flex; align-items: center; gap: .7rem }

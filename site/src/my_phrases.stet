@@ -3,6 +3,7 @@ import widgets/dialog { Dialog }
 import ./art/spider { Spider }
 import ./hand { LooseCard }
 import ./phrase_book
+import ./preferences
 import ./remarks { Remark }
 import ./rules/book { book_limit, sample_tale }
 import ./rules/card { Card, Part }
@@ -77,6 +78,10 @@ pub view MyPhrases(on.close) {
     }
     <section class="written" aria-label="In your book" tabindex="-1">
       <h3>"In your book: {@cards.size} of {book_limit}"</h3>
+      <label>
+        <input type="checkbox" role="switch" checked={preferences.deals_own} on.change={preferences.set_deals_own(checked)}/>
+        "Deal my phrases"
+      </label>
       if @cards.is_empty() { <p>"You haven't written any yet."</p> }
       <Phrases cards={@cards.reversed()} verb="Remove" on.choose={phrase_book.remove(value)}/>
     </section>

@@ -1,9 +1,12 @@
 // The game that's being played, and what happens from one moment of it to the next.
+import random
 import ./address
 import ./music
+import ./phrase_book
 import ./preferences
 import ./remarks { Remark }
 import ./rules/card { Card }
+import ./rules/deal { draw }
 import ./rules/game { Game, Move }
 import ./rules/history { History }
 import ./rules/lookahead { to_the_end }
@@ -18,14 +21,22 @@ const pondering_time = 1500ms
 // A card that's being played, and how many of its words Anansi has counted so far.
 pub data Count { player: Player, move: Move, card: Card, counted: Size }
 
-// `stuck` is the pause between the last card and the hauling up.
-pub type Phase = choosing | counting(Count) | pondering | telling(story: Size) | stuck | over
+// `dealing` is the moment before a new deal, when no game is shown. `stuck` is the pause between
+// the last card and the hauling up.
+pub type Phase = dealing | choosing | counting(Count) | pondering | telling(story: Size) | stuck | over
 
-pub var history: History = address.read() else random_deal()
+// If the address has no game, deal 0 only stands in until one has been dealt.
+pub var history: History = address.read() else History(0)
 pub live game: Game = @history.game
 
-pub var phase = Phase.choosing
-pub var remark: Remark = remarks.greeting
+pub var phase: Phase = if address.named_deal() is none { :dealing } else { :choosing }
+
+pub var remark: Remark = match address.loss(@history) {
+  :everything => remarks.address_lost
+  :part => remarks.address_torn
+  :nothing if @history.has_begun() => remarks.welcome_back
+  :nothing => remarks.greeting
+}
 
 // The place in your hand of the card that you've picked up.
 pub var held: Size? = none
@@ -34,7 +45,7 @@ pub live count: Count? = if @phase is :counting(count) { count } else { none }
 
 // You may pick up your next card while Anansi is playing his.
 pub live can_pick = @game.turn is not none and @count?.player != :you
-pub live can_take_back = @history.has_begun() or @count is not none
+pub live can_take_back = @phase != :dealing and (@history.has_begun() or @count is not none)
 pub live held_card: Card? = @held.map(place => @game.hands.yours[place])
 
 // Whatever interrupts a turn, the card being counted is a legal one of the player whose turn it is.
@@ -48,16 +59,20 @@ tested claim if @count is some(count) {
 tested claim if @phase is :stuck | :over { @game.turn is none }
 tested claim if @phase is :telling(place) { @game.stories[place].height == 0 }
 
-fn random_deal() -> History { History(u32(Random.below(deal_count))) }
-
 // A game from the address may be at any point, such as the middle of Anansi's turn.
 task begin {
-  carry_on(match address.loss(@history) {
-    :everything => remarks.address_lost
-    :part => remarks.address_torn
-    :nothing if @history.has_begun() => remarks.welcome_back
-    :nothing => remarks.greeting
-  })
+  if @phase != :dealing { carry_on(@remark) }
+}
+
+// The phrase book is read a moment after the page opens, so the first deal waits for it.
+task deal_afresh {
+  run while @phase == :dealing and not (preferences.deals_own and phrase_book.is_loading)
+
+  seed = u32(Random.below(deal_count))
+  var rng = random.stream(seed, 1)
+  own = if preferences.deals_own { draw(phrase_book.book.cards, edit rng) } else { [] }
+  @history = History(seed, own: own)
+  carry_on(@remark)
 }
 
 // On a phone, the cards and buttons are so far down the page that Anansi's answer would be missed.
@@ -75,8 +90,9 @@ fn carry_on(take opening: Remark) {
 }
 
 pub fn new_deal() {
-  @history = random_deal()
-  carry_on(remarks.fresh_deal)
+  play_on.stop()
+  @remark = remarks.fresh_deal
+  @phase = :dealing
 }
 
 pub fn take_back() {

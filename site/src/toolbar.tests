@@ -2,7 +2,8 @@ import test_tabs { css, open_tab, wait }
 import ./rules/history { History }
 import ./rules/tactics { best_move }
 import ./visits {
-  open_address, open_game, put, said, scores, take_turn, take_turns, tallies, told, win,
+  follow_hints, open_address, open_game, put, said, scores, take_turn, take_turns, tallies, told,
+  win,
 }
 
 with test_tabs
@@ -102,21 +103,7 @@ test "doing as Aso says beats even the legendary Anansi" {
   set_time_limit(120s)
   tab = open_game(deal: each(2, 3, 4))
   tab.type("Anansi's mood", "Legendary Anansi")
-  while not tab.is_visible(css(".result")) {
-    if tab.is_visible(css("#tale")) {
-      tab.press("escape")
-    } else {
-      tab.click("Hint")
-      expect said(tab).contains("“{tab.texts(css("[aria-pressed=true] .phrase"))[0]}”")
-      side = ["Left", "Center", "Right"].first_where(
-        it => said(tab).contains("{it.lower_ascii()} thread")
-      )
-      tab.click("{side else "No"} story")
-    }
-
-    wait(30s)
-  }
-
+  follow_hints(tab)
   expect tab.texts(css(".result h2")) == ["You win"] and tab.count(css(".slip")) == 0
 }
 

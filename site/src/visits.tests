@@ -63,6 +63,24 @@ pub fn take_turns(tab: BrowserTab, turns: [(Str, Str)]) {
   }
 }
 
+// Does as Aso says until the game is over.
+pub fn follow_hints(tab: BrowserTab) {
+  while not tab.is_visible(css(".result")) {
+    if tab.is_visible(css("#tale")) {
+      tab.press("escape")
+    } else {
+      tab.click("Hint")
+      expect said(tab).contains("“{tab.texts(css("[aria-pressed=true] .phrase"))[0]}”")
+      side = ["Left", "Center", "Right"].first_where(
+        it => said(tab).contains("{it.lower_ascii()} thread")
+      )
+      tab.click("{side else "No"} story")
+    }
+
+    wait(30s)
+  }
+}
+
 pub fn win(tab: BrowserTab) {
   take_turns(tab, [
     ("An impatient tortoise", "Left"),

@@ -1,0 +1,109 @@
+// Games that have a player's own phrases in them.
+import test_tabs { BrowserTab, css, wait }
+import ./rules/card { Card }
+import ./rules/phrases { Hero }
+import ./visits {
+  follow_hints, game_in, open_game, said, take_turn, tallies, three_phrases, write_book,
+}
+
+with test_tabs
+
+fn with_three_phrases() -> BrowserTab {
+  tab = open_game()
+  write_book(tab, three_phrases)
+  tab
+}
+
+// The phrases in the two hands that aren't his, sorted.
+fn own_phrases(tab: BrowserTab) -> List<Text> {
+  his = Hero.all.flat_map(phrases.beginnings) + phrases.middles + phrases.endings
+  shown = tab.texts(css(".hand .phrase"))
+  expect Set.of(shown).size == 20
+  shown.filter(phrase => not his.any(card => card.phrase() == phrase)).sorted()
+}
+
+test "every new deal has your phrases, however it comes about" {
+  tab = with_three_phrases()
+  match each("New deal", "/", "/?deal=soup") {
+    "New deal" => tab.click("New deal")
+    address => tab.visit(address)
+  }
+
+  expect own_phrases(tab) == three_phrases.map(card => card.phrase())
+  for player in ["you", "anansi"] {
+    expect ["beginning", "middle", "ending"].map(part => tab.count(css(".hand.{player} li.{part}")))
+      == [2, 4, 4]
+  }
+}
+
+test "a numbered deal has only his phrases, whatever is in the book" {
+  tab = with_three_phrases()
+  tab.visit("/?deal=77")
+  expect tallies(tab) == ["17 knots to go", "14 knots to go", "13 knots to go"]
+  expect own_phrases(tab).is_empty() and tab.address() == "/?deal=77&moves="
+}
+
+test "the switch starts on and is remembered, and with it off a deal is a numbered one" {
+  tab = with_three_phrases()
+  tab.click("My phrases")
+  expect tab.is_checked("Deal my phrases")
+  tab.click("Deal my phrases")
+  tab.visit("/")
+  for _ in 0..2 {
+    expect own_phrases(tab).is_empty()
+    expect tab.address().trim_prefix("/?deal=").trim_suffix("&moves=").to_int() is not none
+    tab.click("New deal")
+  }
+
+  tab.click("My phrases")
+  expect not tab.is_checked("Deal my phrases")
+  tab.click("Deal my phrases")
+  tab.click("Close")
+  expect own_phrases(tab).is_empty()
+  tab.click("New deal")
+  expect own_phrases(tab).size == 3
+}
+
+test "the address has the game's phrases, and none of your others" {
+  tab = open_game()
+  names: List<Text> = ["Abena", "Efua", "Kwame", "Yaw"]
+  write_book(tab, names.map(name => Card(:beginning, name)))
+  var seen = Set<Text>()
+  for _ in 0..6 {
+    tab.click("New deal")
+    sent = names.filter(name => tab.address().contains(name))
+    expect sent.size == 2 and sent == own_phrases(tab)
+    for name in sent { seen.add(name) }
+  }
+
+  expect seen.size == 4
+}
+
+test "with your phrases too, doing as Aso says beats the legendary Anansi" {
+  set_time_limit(120s)
+  tab = with_three_phrases()
+  tab.type("Anansi's mood", "Legendary Anansi")
+  tab.click("New deal")
+  follow_hints(tab)
+  expect tab.texts(css(".result h2")) == ["You win"]
+  tab.click("Play a new deal")
+  expect own_phrases(tab).size == 3 and said(tab).starts_with("Three more stories")
+}
+
+test "emptying the book doesn't change a game under way" {
+  tab = with_three_phrases()
+  tab.click("New deal")
+  scene = css(".hand, .thread")
+  dealt = tab.texts(scene)
+  take_turn(tab, game_in(tab).hands.yours[0].phrase(), "Left")
+  (answered, address) = (tab.texts(scene), tab.address())
+  tab.click("My phrases")
+  for card in three_phrases { tab.click("Remove {card.phrase()}") }
+  tab.click("Close")
+  expect tab.texts(scene) == answered
+  tab.reload()
+  wait(30s)
+  expect tab.texts(scene) == answered and tab.address() == address
+  tab.click("Take back")
+  expect tab.texts(scene) == dealt and dealt != answered
+}
