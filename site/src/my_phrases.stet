@@ -3,6 +3,7 @@ import widgets/dialog { Dialog }
 import ./art/spider { Spider }
 import ./hand { LooseCard }
 import ./phrase_book
+import ./play
 import ./preferences
 import ./remarks { Remark }
 import ./rules/book { book_limit, sample_tale }
@@ -19,15 +20,22 @@ pub view MyPhrases(on.close) {
   var typed = ""
   var remark: Remark = remarks.invitation
   live cards = phrase_book.book.cards
+  live offers = play.history.own.filter(card => not phrase_book.book.has(card))
 
-  fn add_typed() {
-    phrase_book.add(@part, @typed) catch refusal {
+  fn add(chosen: Part, phrase: Str) -> Bool {
+    phrase_book.add(chosen, phrase) catch refusal {
       @remark = remarks.about_refusal(refusal)
-      return
+      Window.scroll_into_view("verdict")
+      return false
     }
 
     @remark = remarks.phrase_added
-    @typed = ""
+    true
+  }
+
+  fn add_typed() {
+    Window.focus("typed")
+    if add(@part, @typed) { @typed = "" }
   }
 
   <Dialog class="page book" aria-label="Your phrase book" on.close={on.close()}>
@@ -35,12 +43,7 @@ pub view MyPhrases(on.close) {
       <h2>"Phrase book"</h2>
       <button class="primary" on.click={on.close()}>"Close"</button>
     </header>
-    <form
-      on.submit={
-        add_typed()
-        Window.focus("typed")
-      }
-    >
+    <form on.submit={add_typed()}>
       <fieldset aria-label="Part">
         for choice in Part.all {
           <label class={choice.name}>
@@ -69,17 +72,28 @@ pub view MyPhrases(on.close) {
         <button disabled={phrase_book.is_loading}>"Add"</button>
       </div>
     </form>
-    <div class="verdict">
+    <div class="verdict" id="verdict">
       <Spider class="judge" face={@remark.face} counted={0} is_hauling={false}/>
       <p role="status">{@remark.text}</p>
     </div>
     if acceptable(@part, @typed) is some(card) {
       <div class="preview"><LooseCard card={card}/><p class="sample">{sample_tale(card)}</p></div>
     }
+    if not phrase_book.is_loading and not @offers.is_empty() {
+      <section class="offers" aria-label="From this game" tabindex="-1">
+        <h3>"From this game"</h3>
+        <Phrases cards={@offers} verb="Keep" on.choose={_ = add(value.part, value.phrase())}/>
+      </section>
+    }
     <section class="written" aria-label="In your book" tabindex="-1">
       <h3>"In your book: {@cards.size} of {book_limit}"</h3>
       <label>
-        <input type="checkbox" role="switch" checked={preferences.deals_own} on.change={preferences.set_deals_own(checked)}/>
+        <input
+          type="checkbox"
+          role="switch"
+          checked={preferences.deals_own}
+          on.change={preferences.set_deals_own(checked)}
+        />
         "Deal my phrases"
       </label>
       if @cards.is_empty() { <p>"You haven't written any yet."</p> }

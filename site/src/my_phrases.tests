@@ -1,5 +1,5 @@
 import test_tabs { BrowserTab, css, wait }
-import ./visits { add_phrase, book_in, open_game, three_phrases }
+import ./visits { add_phrase, book_in, open_game, three_phrases, write_book }
 
 with test_tabs
 
@@ -97,4 +97,12 @@ test "typing a 3 doesn't choose a thread" {
   tab.press("3")
   wait(30s)
   expect tab.count(css("#thread-2 .told")) > 0
+}
+
+test "a double click removes just one phrase" {
+  tab = open_game()
+  write_book(tab, three_phrases)
+  tab.click("My phrases")
+  tab.double_click("Remove {tab.texts(css(".wording"))[0]}")
+  expect tab.is_visible("In your book: 2 of 60")
 }

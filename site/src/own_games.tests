@@ -1,9 +1,11 @@
 // Games that have a player's own phrases in them.
-import test_tabs { BrowserTab, css, wait }
+import test_tabs { BrowserTab, css, open_tab, wait }
 import ./rules/card { Card }
+import ./rules/deal_name
 import ./rules/phrases { Hero }
 import ./visits {
-  follow_hints, game_in, open_game, said, take_turn, tallies, three_phrases, write_book,
+  book_in, follow_hints, open_address, game_in, open_game, said, take_turn, tallies, three_phrases,
+  write_book,
 }
 
 with test_tabs
@@ -106,4 +108,41 @@ test "emptying the book doesn't change a game under way" {
   expect tab.texts(scene) == answered and tab.address() == address
   tab.click("Take back")
   expect tab.texts(scene) == dealt and dealt != answered
+}
+
+test "a friend gets the same game, and is offered its phrases" {
+  tab = with_three_phrases()
+  tab.click("New deal")
+  take_turn(tab, game_in(tab).hands.yours[0].phrase(), "Left")
+
+  friend = open_tab("/", browser: "friend")
+  write_book(friend, [Card(:middle, "fed the moon")])
+  friend.visit(tab.address())
+  expect friend.texts(css(".hand, .thread")) == tab.texts(css(".hand, .thread"))
+  expect book_in(friend) == ["fed the moon"]
+
+  friend.click("My phrases")
+  expect friend.texts(css(".offers .wording")) == three_phrases.map(card => card.phrase())
+  friend.click("Keep My cousin Zoë")
+  expect friend.texts(css(".offers .wording")) == ["ate Kɔfi's homework", "sighed and took the bus"]
+  friend.reload()
+  expect book_in(friend) == ["My cousin Zoë", "fed the moon"]
+
+  tab.click("My phrases")
+  expect not tab.is_visible(css(".offers"))
+}
+
+test "a stranger rides on the thread, in the tale and in the storybook" {
+  tab = open_address(
+    "/?deal={deal_name.write(25, three_phrases).percent_encode()}&moves=0b1a0c3c2c1a"
+  )
+  expect tab.attribute(css("#thread-2 .hero"), "data-hero") == "stranger"
+  take_turn(tab, "yawned and became king", "Right")
+  tale = "My cousin Zoë rode a porcupine to market, argued with an echo, yawned and became king."
+  expect tab.texts(css("#tale")) == [tale]
+  expect tab.attribute(css("dialog .hero"), "data-hero") == "stranger"
+  tab.reload()
+  tab.click("Storybook")
+  expect tab.texts(css("dialog li")) == [tale]
+  expect tab.attribute(css("dialog .hero"), "data-hero") == "stranger"
 }

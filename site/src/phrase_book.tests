@@ -1,6 +1,6 @@
 import test_tabs { css, role, wait }
 import ./rules/samples { cards_of }
-import ./visits { add_phrase, book_in, crash, open_game, three_phrases, write_book }
+import ./visits { add_phrase, book_in, crash, open_address, open_game, three_phrases, write_book }
 
 with test_tabs
 
@@ -48,19 +48,22 @@ test "a saved phrase that can't be read, or breaks a rule, is left out and takes
 
 test "a 61st phrase is refused, and one that another tab saved at that moment waits for room" {
   set_time_limit(120s)
-  tab = open_game()
+  tab = open_address("/?deal=own.1.m-hid.end")
   cards = Part.all.flat_map(part => cards_of(part, 20, 8))
   write_book(tab, cards)
   tab.click("My phrases")
+  full = "Your book holds 60 phrases at most. Remove one to make room."
+  tab.click("Keep hid")
+  expect tab.is_visible(full) and tab.is_visible("Keep hid")
   add_phrase(tab, "middle", "fed the moon")
-  expect tab.is_visible("Your book holds 60 phrases at most. Remove one to make room.")
+  expect tab.is_visible(full)
 
   wait(1ms)
   tab.store_file(
     "phrases/ran",
     json.encode(Written { added: Clock.now(), part: :middle, phrase: "ran" }).bytes,
   )
-  expect tab.texts(css(".wording")).sorted() == cards.map(card => card.phrase()).sorted()
+  expect tab.texts(css(".written .wording")).sorted() == cards.map(card => card.phrase()).sorted()
   tab.click("Remove {cards[0].phrase()}")
   expect tab.is_visible("In your book: 60 of 60") and tab.is_visible("Remove ran")
 }
