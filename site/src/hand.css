@@ -64,7 +64,10 @@ li:nth-child(3n + 2) { --tilt: .3deg }
 }
 
 .part { display: flex; align-items: center; justify-content: space-between; color: var(--crayon); font: bold .82em/1 var(--font-sans) }
-.phrase { grid-column: span 2; font: 1em/1.14 var(--font-heading) }
+.phrase { grid-column: span 2; container-type: inline-size; font: 1em/1.14 var(--font-heading); --letter-width: .62 }
+
+/* A word that's too long for its card is written smaller. */
+.phrase span { font-size: min(1em, 100cqw / var(--letters) / var(--letter-width)); text-rendering: geometricPrecision }
 
 .his-drops, .his-drops > span { display: flex; align-items: center; gap: 1px; white-space: nowrap }
 
@@ -120,5 +123,5 @@ button[aria-disabled="false"]:hover { rotate: 0deg; scale: 1.03 }
 }
 
 @media (max-width: 560px), (max-height: 450px) {
-  .phrase { font-family: var(--font-sans) }
+  .phrase { font-family: var(--font-sans); --letter-width: .55 }
 }

@@ -1,4 +1,5 @@
 // A player's cards, which lie face up.
+import ./breadth { breadth }
 import ./play
 import ./rules/card { Card, Part }
 import ./rules/story { Player }
@@ -71,5 +72,10 @@ view Face(card: Card) {
     {card.part.name}
     if card.part == :ending { <i class="flag"></i> }
   </span>
-  <span class="phrase">{card.phrase()}</span>
+  <span class="phrase">
+    for i, word in card.words key i {
+      if i > 0 { " " }
+      <span style.--letters={breadth(word)}>{word}</span>
+    }
+  </span>
 }

@@ -4,7 +4,7 @@
   grid-template-columns: minmax(0, 1fr) var(--hand);
   align-items: center;
   column-gap: calc(var(--knot) * .6);
-  height: calc(var(--knot) * 5.4);
+  min-height: calc(var(--knot) * 5.4);
   align-self: center;
 }
 
@@ -45,7 +45,7 @@ p { margin: 0 }
 .remark { font-family: var(--font-heading); line-height: 1.25 }
 
 @media (max-width: 860px), (max-height: 450px) {
-  .host { height: max(108px, var(--knot) * 6); padding-inline: 8px 2px; column-gap: 8px }
+  .host { min-height: max(108px, var(--knot) * 6); padding-inline: 8px 2px; column-gap: 8px }
   .spider { align-self: center; height: auto; margin: 0 }
   .bubble { padding: .35em .9em .35em .7em; border-radius: var(--hand-cut); font-size: clamp(11px, 3.2vw, 16px) }
 }

@@ -1,4 +1,6 @@
 import test_tabs { BrowserTab, css, wait }
+import ./rules/card { Card }
+import ./rules/deal_name
 import ./rules/history { History }
 import ./visits { open_address, open_game, put, said, told }
 
@@ -236,4 +238,49 @@ test "his drops fit on any screen that his hand isn't beside the threads on, and
       expect not tab.bounding_boxes(css("{playing_parts}, .bubble")).any(box => box.overlaps(line))
     }
   }
+}
+
+// Every word but "and" has 14 characters.
+const widest_cards: List<Card> = [
+  Card(:beginning, ["W", "m", "Œ", "O", "ɔ", "ő", "r", "æ"].map(it => it.repeat(14)).join(" ")),
+  Card(:middle, ["w", "M", "Œ", "O", "ɔ", "ď", "r", "Ɔ"].map(it => it.repeat(14)).join(" ")),
+  Card(:ending, "hippopotamuses and HIPPOPOTAMUSES"),
+]
+
+// A deal of those cards, in which Aso would start with the first.
+fn widest_deal() -> Text { "/?deal={deal_name.write(0, widest_cards).percent_encode()}" }
+
+test "a word of 14 characters is neither clipped nor split, on its card or on a thread" {
+  set_time_limit(120s)
+  tab = open_address(widest_deal())
+  tab.click(widest_cards[0].phrase())
+  for (width, height) in [(375, 667), (320, 568), (667, 375), (768, 1024), (1280, 800)] {
+    tab.resize(width, height)
+    cards = tab.bounding_boxes(css(".phrase-card"))
+    for word in tab.bounding_boxes(css(".phrase span")) {
+      expect cards.any(
+        card => card.overlaps(word) and card.x <= word.x <= card.x + card.width - word.width
+      )
+      expect word.height < if width < 700 { 18.0 } else { 26.0 }
+    }
+
+    for place, thread in tab.bounding_boxes(css(".thread")) {
+      for word in tab.bounding_boxes(css("#thread-{place} .word")) {
+        expect word.x + word.width <= thread.x + thread.width + 4.0
+      }
+    }
+
+    expect not tab.overflows_horizontally(css("html, .phrase-card, .word"))
+  }
+}
+
+test "a hint about the longest card is on the screen, and covers nothing" {
+  set_time_limit(120s)
+  (width, height, below) = each((375, 667, ".his-drops"), (1024, 768, ".threads"))
+  tab = open_address(widest_deal())
+  tab.resize(width, height)
+  tab.click("Hint")
+  expect said(tab).contains(widest_cards[0].phrase())
+  bubble = tab.bounding_box(css(".bubble"))
+  expect bubble.y >= 0.0 and not bubble.overlaps(tab.bounding_box(css(below)))
 }

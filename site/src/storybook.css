@@ -8,6 +8,7 @@ li, .blank {
   padding-block: .8rem;
   color: var(--ink);
   font: 1.1rem/1.35 var(--font-heading);
+  overflow-wrap: anywhere;
 }
 
 li + li { border-top: 2px dashed #e3cfa6 }

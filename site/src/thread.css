@@ -75,7 +75,7 @@
 
 /* A word that's too long for the room beside its thread is written smaller. */
 .words { --room: calc(100cqw + 4px - var(--cord) - var(--basket) / 2); --letter-width: .62 }
-.word { font-size: min(1em, var(--room) / var(--letters) / var(--letter-width)) }
+.word { font-size: min(1em, var(--room) / var(--letters) / var(--letter-width)); text-rendering: geometricPrecision }
 
 .word.faint { opacity: .8; font-style: italic }
 

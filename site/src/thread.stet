@@ -1,6 +1,7 @@
 // A story on its thread. Each word is written beside the knot that it lowered the story to.
 import ./art/heroes { Basket, rider_of }
 import ./art/scenery { Cloud }
+import ./breadth { breadth }
 import ./play { Count }
 import ./rules/card { Card }
 import ./rules/story { Player, Story }
@@ -101,7 +102,7 @@ view Words(story: Story, coming: Card?, counted: Int) {
   <p class="words">
     for i, card in story.cards key i {
       for j, word in card.punctuated() key j {
-        <span class="word told {card.part.name}" style.--letters={word.size}>"{word} "</span>
+        <span class="word told {card.part.name}" style.--letters={breadth(word)}>"{word} "</span>
       }
     }
     if coming is some(card) {
@@ -110,7 +111,7 @@ view Words(story: Story, coming: Card?, counted: Int) {
           class="word {card.part.name}"
           class.told={j < counted}
           class.faint={j >= counted}
-          style.--letters={word.size}
+          style.--letters={breadth(word)}
         >
           "{word} "
         </span>
