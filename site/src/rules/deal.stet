@@ -7,6 +7,7 @@ import ./best_play { is_sure_win }
 import ./card { Card, Part }
 import ./game { Game, Hands, story_count }
 import ./phrases { Hero }
+import ./stacked { stacked_deal }
 import ./tactics { Mood, best_move, can_force_win }
 
 const shortest_thread = 13
@@ -47,16 +48,28 @@ pub fn deal(seed: u32) -> Game {
 pub fn deal_with(seed: u32, own: OwnCards) -> Game {
   claim is_sure_win(result) and is_fresh(result)
 
-  if own.is_empty() { return deal(seed) }
+  if own.is_empty() { deal(seed) } else { shuffle_or_stack(seed, own) }
+}
+
+// With the most lopsided cards that were tried, about one shuffle in 25 passes.
+const most_shuffles = 500
+
+// Nobody can try every book, so this doesn't count on a shuffle passing.
+fn shuffle_or_stack(seed: u32, own: OwnCards) -> Game {
+  claim terminates
+  claim is_sure_win(result) and is_fresh(result)
+
   var rng = random.new(seed)
-  loop {
+  for _ in 0..most_shuffles {
     game = shuffle(own, edit rng)
     if is_lively(game) and can_force_win(game) { return game }
   }
+
+  stacked_deal(own)
 }
 
 // No story has begun, each player holds ten cards, and you go first.
-spec fn is_fresh(game: Game) -> Bool {
+pub spec fn is_fresh(game: Game) -> Bool {
   game.stories.all(story => story.cards.is_empty())
     and game.hands.yours.size == 10
     and game.hands.his.size == 10

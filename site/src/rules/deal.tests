@@ -72,6 +72,12 @@ test "the most lopsided books give deals that can be won" {
   expect_fair_deal(game, own)
 }
 
+test "the deal that he stacks, if no shuffle will do, has your cards and can be won" {
+  var rng = random.new(each(0..300))
+  own = draw(random_book(edit rng), edit rng)
+  expect_fair_deal(stacked_deal(own), own)
+}
+
 test "any card of a full book may be drawn, and may go to either hand" {
   book = Part.all.flat_map(part => cards_of(part, 20, 8))
   var rng = random.new(0), yours = Set<Card>(), his = Set<Card>()
