@@ -2,7 +2,9 @@
 import unicode
 
 // This counts average letters, and errs on the wide side.
-pub fn breadth(word: Str) -> F64 { F64(word.char_list().sum(char => percent_of_average(char))) / 100.0 }
+pub fn breadth(word: Str) -> F64 {
+  F64(word.char_list().sum(char => percent_of_average(char))) / 100.0
+}
 
 fn percent_of_average(char: Char) -> Int {
   match char {

@@ -23,7 +23,14 @@ pub data Count { player: Player, move: Move, card: Card, counted: Size }
 
 // `dealing` is the moment before a new deal, when no game is shown. `stuck` is the pause between
 // the last card and the hauling up.
-pub type Phase = dealing | choosing | counting(Count) | pondering | telling(story: Size) | stuck | over
+pub type Phase =
+  | dealing
+  | choosing
+  | counting(Count)
+  | pondering
+  | telling(story: Size)
+  | stuck
+  | over
 
 // If the address has no game, deal 0 only stands in until one has been dealt.
 pub var history: History = address.read() else History(0)

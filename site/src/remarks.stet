@@ -154,9 +154,9 @@ pub const phrase_added = Remark(:delighted, "It's in your book. I wish I had tho
 
 pub fn about_refusal(refusal: Refusal) -> Remark {
   Remark(:thinking, match refusal {
-    :bad_word(word) =>
-      "I can't count “{word}”. A word is a letter, then letters and apostrophes, {longest_word} characters at most."
-    :wrong_length(words) => "That's {words} words. A card has one to eight words, as I have eight legs."
+    :bad_word(word) => "I can't count “{word}”. A word is a letter, then letters and apostrophes, {longest_word} characters at most."
+    :wrong_length(words) =>
+      "That's {words} words. A card has one to eight words, as I have eight legs."
     :wrong_ands(:ending) => "An ending needs exactly one “and”, and it can't come first or last."
     :wrong_ands(_) => "Only an ending may have an “and”."
     :already_his => "A fine phrase, but it's already one of mine."

@@ -48,6 +48,9 @@ pub fn tidy(part: Part, typed: Str) -> Text {
 // The card that has just this phrase on it.
 fn printed(part: Part, phrase: Str) -> Card {
   claim if succeeds { result.part == part and result.phrase() == phrase }
+  claim every card: Card {
+    if card.part == part and card.phrase() == phrase { succeeds and result == card }
+  }
 
   if phrase.is_empty() { fail Refusal.wrong_length(0) }
   var words = List<Word>()
@@ -60,6 +63,11 @@ fn printed(part: Part, phrase: Str) -> Card {
 
 // The card that `add` would add.
 pub fn Book.judge(self, part: Part, typed: Str) -> Card {
+  // No card is refused unless it's his or yours already, or the book is full.
+  claim if printed(part, tidy(part, typed)) returns written {
+    fails == (is_his(written) or @has(written) or @cards.size == 60)
+  }
+
   card = printed(part, tidy(part, typed))
   if is_his(card) { fail Refusal.already_his }
   if @has(card) { fail Refusal.already_yours }

@@ -3,7 +3,7 @@
 // Addresses that people have kept rely on that, so what's dealt here is fixed for good
 // (old_addresses.tests). That includes the moves that `is_lively` gets from tactics.stet.
 import random { Rng }
-import ./best_play { is_sure_win }
+import ./best_play { cards_held, is_sure_win }
 import ./card { Card, Part }
 import ./game { Game, Hands, story_count }
 import ./phrases { Hero }
@@ -26,6 +26,12 @@ pub fn of_part(cards: [Card], part: Part) -> List<Card> { cards.filter(card => c
 
 // As many of a book's cards as a deal has room for.
 pub fn draw(book: [Card], edit rng: Rng) -> OwnCards {
+  claim every card in result { book.has(card) }
+  claim every part: Part {
+    of_part(result, part).size
+      == min(of_part(book, part).size, if part == :beginning { 2 } else { 4 })
+  }
+
   rng.sample(of_part(book, :beginning), hand_size(:beginning))
     + rng.sample(of_part(book, :middle), hand_size(:middle))
     + rng.sample(of_part(book, :ending), hand_size(:ending))
@@ -46,7 +52,7 @@ pub fn deal(seed: u32) -> Game {
 
 // A deal that has these cards in place of some of his.
 pub fn deal_with(seed: u32, own: OwnCards) -> Game {
-  claim is_sure_win(result) and is_fresh(result)
+  claim is_sure_win(result) and is_fresh(result) and has_all(result, own)
 
   if own.is_empty() { deal(seed) } else { shuffle_or_stack(seed, own) }
 }
@@ -57,7 +63,7 @@ const most_shuffles = 500
 // Nobody can try every book, so this doesn't count on a shuffle passing.
 fn shuffle_or_stack(seed: u32, own: OwnCards) -> Game {
   claim terminates
-  claim is_sure_win(result) and is_fresh(result)
+  claim is_sure_win(result) and is_fresh(result) and has_all(result, own)
 
   var rng = random.new(seed)
   for _ in 0..most_shuffles {
@@ -76,28 +82,31 @@ pub spec fn is_fresh(game: Game) -> Bool {
     and game.turn == :you
 }
 
+pub spec fn has_all(game: Game, own: [Card]) -> Bool {
+  every card in own { game.hands.yours.has(card) or game.hands.his.has(card) }
+}
+
 // Whether two crafty players would land most of the stories.
 fn is_lively(take game: Game) -> Bool {
-  while best_move(game, Mood.crafty.foresight) is some(move) { game.play(move) }
+  while best_move(game, Mood.crafty.foresight) is some(move) {
+    decreases cards_held(game)
+
+    game.play(move)
+  }
+
   game.score(:you) + game.score(:anansi) >= 2
 }
 
 fn shuffle(own: OwnCards, edit rng: Rng) -> Game {
   claim is_fresh(result)
-
-  var beginnings = List<Card>()
-  for hero in rng.sample(Hero.all, room_for_his(own, :beginning)) {
-    invariant every card in beginnings { card.part == :beginning }
-
-    beginnings.append(rng.sample(phrases.beginnings(hero), 1))
-  }
+  claim has_all(result, own)
 
   var hands = Hands { yours: [], his: [] }
-  share(mixed(beginnings, of_part(own, :beginning), edit rng), edit hands)
-  middles = rng.sample(phrases.middles, room_for_his(own, :middle))
-  share(mixed(middles, of_part(own, :middle), edit rng), edit hands)
-  endings = rng.sample(phrases.endings, room_for_his(own, :ending))
-  share(mixed(endings, of_part(own, :ending), edit rng), edit hands)
+  beginnings = pile_of(:beginning, own, edit rng)
+  share(beginnings, edit hands)
+  prove beginnings[..2].has(hands.yours[0])
+  share(pile_of(:middle, own, edit rng), edit hands)
+  share(pile_of(:ending, own, edit rng), edit hands)
 
   lengths = List.filled_by(longest_thread - shortest_thread + 1, i => shortest_thread + i)
   game = Game(rng.sample(lengths, story_count), hands)
@@ -105,12 +114,41 @@ fn shuffle(own: OwnCards, edit rng: Rng) -> Game {
   game
 }
 
-fn room_for_his(own: OwnCards, part: Part) -> Size { 2 * hand_size(part) - of_part(own, part).size }
+// Both hands' cards of one part. Yours go in at random places, so that either hand may get them.
+fn pile_of(part: Part, own: OwnCards, edit rng: Rng) -> List<Card> {
+  claim result.size == 2 * hand_size(part)
+  claim if part == :beginning { result.all(card => card.part == :beginning) }
+  claim every card in own { card.part != part or result.has(card) }
 
-// Slips each card into the pile at a random place, so that either hand may get it.
-fn mixed(take pile: List<Card>, cards: [Card], edit rng: Rng) -> List<Card> {
-  for card in cards { pile.insert(rng.below(pile.size + 1), card) }
+  yours = of_part(own, part)
+  var pile = some_of_his(part, 2 * hand_size(part) - yours.size, edit rng)
+  for i, card in yours {
+    invariant pile.size == 2 * hand_size(part) - yours.size + i
+    invariant if part == :beginning { pile.all(held => held.part == :beginning) }
+    invariant every j in 0..i { pile.has(yours[j]) }
+
+    pile.insert(rng.below(pile.size + 1), card)
+  }
+
   pile
+}
+
+// No two of his beginnings are about one hero.
+fn some_of_his(part: Part, count: Size, edit rng: Rng) -> List<Card> {
+  require count <= 8
+  claim result.size == count
+  claim if part == :beginning { result.all(card => card.part == :beginning) }
+
+  if part == :middle { return rng.sample(phrases.middles, count) }
+  if part == :ending { return rng.sample(phrases.endings, count) }
+  var beginnings = List<Card>()
+  for hero in rng.sample(Hero.all, count) {
+    invariant every card in beginnings { card.part == :beginning }
+
+    beginnings.append(rng.sample(phrases.beginnings(hero), 1))
+  }
+
+  beginnings
 }
 
 // Gives each player half of the cards, with the shortest first.
@@ -119,6 +157,7 @@ fn share(cards: [Card], edit hands: Hands) {
   claim before.yours.is_prefix_of(hands.yours) and before.his.is_prefix_of(hands.his)
   claim is_permutation(hands.yours[before.yours.size..], cards[..cards.size / 2])
   claim is_permutation(hands.his[before.his.size..], cards[cards.size / 2..])
+  claim every card in cards { hands.yours.has(card) or hands.his.has(card) }
 
   half = cards.size / 2
   hands.yours.append(cards[..half].sorted_by(card => card.drop()))

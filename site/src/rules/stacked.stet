@@ -4,9 +4,13 @@
 // up, where none of his cards fits, and one of your endings does.
 import ./best_play { a_best_move, a_sure_win_is_sure, cards_held, is_sure_win, nobody_has_to_slip }
 import ./card { Card }
-import ./deal { OwnCards, is_fresh, of_part }
+import ./chances { a_move_returns }
+import ./deal { OwnCards, has_all, is_fresh, of_part }
 import ./game { Game, Hands, Move }
 import ./phrases
+import ./story { Player }
+
+part proofs/stacked
 
 const one_word_beginnings: List<Card> = [Card(:beginning, "Leopard"), Card(:beginning, "Hornet")]
 const spare_beginnings: List<Card> = [Card(:beginning, "A tortoise"), Card(:beginning, "A yam")]
@@ -19,6 +23,7 @@ fn four_of(pile: [Card], drop: Int) -> List<Card> { pile.filter(card => card.dro
 
 pub fn stacked_deal(own: OwnCards) -> Game {
   claim is_sure_win(result) and is_fresh(result)
+  claim has_all(result, own)
 
   endings = of_part(own, :ending)
   (your_endings, his_endings) = if endings.any(card => card.drop() == 3) {
@@ -27,10 +32,15 @@ pub fn stacked_deal(own: OwnCards) -> Game {
     (copy short_endings, topped_up(endings, long_endings))
   }
 
-  Game([4, 3, 2], Hands {
+  game = Game([4, 3, 2], Hands {
     yours: one_word_beginnings + topped_up(of_part(own, :middle), short_middles) + your_endings,
     his: topped_up(of_part(own, :beginning), spare_beginnings) + long_middles + his_endings,
   })
+
+  prove game.stories[0].takes(game.hands.yours[0])
+  prove is_fresh(game)
+  proof your_first_card_wins(game)
+  game
 }
 
 fn topped_up(own: List<Card>, his: [Card]) -> List<Card> { own + his[own.size..] }

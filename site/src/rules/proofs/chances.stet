@@ -7,7 +7,7 @@ spec fn are_dead(dead_ends: Set<Standing>) -> Bool {
   }
 }
 
-proof fn a_move_returns(game: Game, move: Move) {
+pub proof fn a_move_returns(game: Game, move: Move) {
   require fits_in_memory(game) and game.allows(move)
   claim game.after(move) returns _
 }
