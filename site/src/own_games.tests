@@ -1,8 +1,9 @@
 // Games that have a player's own phrases in them.
 import test_tabs { BrowserTab, css, open_tab, wait }
-import ./rules/card { Card }
+import ./rules/card { Card, Part }
 import ./rules/deal_name
 import ./rules/phrases { Hero }
+import ./rules/samples { cards_of }
 import ./visits {
   book_in, follow_hints, open_address, game_in, open_game, said, take_turn, tallies, three_phrases,
   write_book,
@@ -90,6 +91,20 @@ test "with your phrases too, doing as Aso says beats the legendary Anansi" {
   expect tab.texts(css(".result h2")) == ["You win"]
   tab.click("Play a new deal")
   expect own_phrases(tab).size == 3 and said(tab).starts_with("Three more stories")
+}
+
+test "a deal from a full book has two, four and four of them, and can be won" {
+  set_time_limit(120s)
+  tab = open_game()
+  cards = Part.all.flat_map(part => cards_of(part, 20, 8))
+  write_book(tab, cards)
+  tab.type("Anansi's mood", "Legendary Anansi")
+  tab.click("New deal")
+  shown = own_phrases(tab)
+  dealt = cards.filter(card => shown.has(card.phrase()))
+  expect Part.all.map(part => dealt.count(card => card.part == part)) == [2, 4, 4]
+  follow_hints(tab)
+  expect tab.texts(css(".result h2")) == ["You win"]
 }
 
 test "emptying the book doesn't change a game under way" {

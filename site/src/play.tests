@@ -1,6 +1,9 @@
 import random
 import test_tabs { BrowserTab, css, wait }
 import ./referee { Referee, read_hands }
+import ./rules/deal { draw }
+import ./rules/deal_name
+import ./rules/samples { random_book }
 import ./visits { open_game, scores, take_turn, tallies, told }
 
 with test_tabs
@@ -54,9 +57,14 @@ fn expect_page_to_show(tab: BrowserTab, referee: Referee) {
 
 test "a referee agrees with the page for a whole game, with mistakes, Take back and reloads" {
   set_time_limit(120s)
-  number = each(0..12)
+  number = each(0..15)
   var rng = random.new(number)
   tab = open_game(deal: 9_001 * number)
+  if number >= 12 {
+    name = deal_name.write(u32(number), draw(random_book(edit rng), edit rng))
+    tab.visit("/?deal={name.percent_encode()}")
+  }
+
   tab.type("Anansi's mood", "{["Sleepy", "Crafty", "Legendary"][number % 3]} Anansi")
   var referee = Referee(tab), before_your_cards = List<Referee>()
   while rng.choice(referee.choices(0)) is some(fair) {

@@ -31,6 +31,8 @@ test "a name can't have phrases that couldn't have been written and dealt" {
   expect read(each("own.7.end", "own..m-ran.end", "own.4294967296.m-ran.end")) is none
 }
 
-test "any text is read without a panic" (listed: Text) {
-  if read("own.7.{listed}.end") is some((seed, own)) { expect seed == 7 and not own.is_empty() }
+test "whatever is put into a name, it no longer names that deal" (junk: Text, place: u8) {
+  name = "own.7.b-Ama.e-ran-and-hid.end"
+  at = place % name.size
+  expect (read("{name[..at]}{junk}{name[at..]}") == read(name)) == junk.is_empty()
 }
