@@ -21,6 +21,13 @@ test "your whole hand and the threads show at once, on a phone, a tablet or a la
   }
 }
 
+test "the buttons stay on one row for as long as the hands are beside the threads" {
+  tab = open_game()
+  tab.resize(861, 600)
+  rows = tab.bounding_boxes(css(".tools"))
+  expect rows[0].y == rows[1].y
+}
+
 test "on a phone, a hint brings Anansi back into view" {
   tab = open_game()
   tab.resize(390, 660)

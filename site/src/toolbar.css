@@ -12,6 +12,10 @@
 
 select { width: auto }
 
+@media (max-width: 960px) {
+  .toolbar button { padding-inline: 6px }
+}
+
 @media (max-width: 860px), (max-height: 450px) {
   .toolbar { justify-content: center }
   .tools { display: contents }
