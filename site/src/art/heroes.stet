@@ -164,11 +164,10 @@ const frog: List<Shape> = [
   (line, "M37 33 v1 M43 33 v1"),
 ]
 
-// A traveler, in a cloak and a wide hat.
+// Under a hood and a scarf, it could be anyone.
 const stranger: List<Shape> = [
-  ("#3f8fd0", "M18 62 C20 42 60 42 62 62Z"),
-  ("#b9764a", disc(40, 35, 15)),
-  ("#e0453a", "M28 21 C26 0 54 0 52 21Z M8 25 C18 14 62 14 72 25 C56 29 24 29 8 25Z"),
-  ("#f7c23c", "M28 13 Q40 16 52 13 V18 Q40 21 28 18Z"),
-  (line, "M34 42 q6 5 12 0 M40 50 v9"),
+  ("#3f8fd0", "M16 62 L22 49 C12 30 24 10 42 11 C52 11 60 6 66 13 Q57 15 57 21 Q65 35 58 49 L64 62Z"),
+  ("#5b2f94", disc(40, 34, 14)),
+  ("#f7c23c", "M22 42 Q40 47 58 42 L57 51 Q40 56 23 51Z M56 45 L73 39 L75 48 L57 51Z"),
+  (line, "M31 45 v7 M40 46 v7 M49 45 v7"),
 ]
