@@ -13,6 +13,7 @@ import ./game { Game }
 import ./history { History }
 import ./phrases { Hero }
 import ./samples { random_book }
+import ./stacked { stacked_deal }
 
 fn fingerprint(lines: [Text]) -> Text { codec.hex(sha256.sha256(lines.join("\n"))[..8]) }
 
@@ -71,4 +72,23 @@ test "deals with a player's phrases never change, or addresses that people have 
   }
 
   expect fingerprint(lines) == "fd6aa391784380cb"
+}
+
+test "stacked deals never change, or addresses that people have kept would open other games" {
+  var lines = List<Text>(), rng = random.new(0)
+  for _ in 0..50 {
+    lines.push(described(stacked_deal(draw(random_book(edit rng), edit rng))))
+  }
+
+  expect fingerprint(lines) == "b231864af80a83fa"
+}
+
+// This follows Unicode's capitals, which a later version of Stet may add to.
+test "the letters that can start a sent phrase never change, or addresses that people have kept wouldn't open" {
+  var names = List<Text>()
+  for code in 0..0x300 {
+    for part in ["b", "m"] { names.push("own.0.{part}-{Char.of(u32(code)) else ' '}.end") }
+  }
+
+  expect fingerprint(names.filter(name => deal_name.read(name) is not none)) == "5387a50975c7d9e8"
 }
