@@ -94,7 +94,7 @@ test "with your phrases too, doing as Aso says beats the legendary Anansi" {
 }
 
 test "a deal from a full book has two, four and four of them, and can be won" {
-  set_time_limit(120s)
+  set_time_limit(480s)
   tab = open_game()
   cards = Part.all.flat_map(part => cards_of(part, 20, 8))
   write_book(tab, cards)

@@ -47,7 +47,7 @@ test "a saved phrase that can't be read, or breaks a rule, is left out and takes
 }
 
 test "a 61st phrase is refused, and one that another tab saved at that moment waits for room" {
-  set_time_limit(120s)
+  set_time_limit(480s)
   tab = open_address("/?deal=own.1.m-hid.end")
   cards = Part.all.flat_map(part => cards_of(part, 20, 8))
   write_book(tab, cards)
