@@ -166,7 +166,10 @@ const frog: List<Shape> = [
 
 // Under a hood and a scarf, it could be anyone.
 const stranger: List<Shape> = [
-  ("#3f8fd0", "M16 62 L22 49 C12 30 24 10 42 11 C52 11 60 6 66 13 Q57 15 57 21 Q65 35 58 49 L64 62Z"),
+  (
+    "#3f8fd0",
+    "M16 62 L22 49 C12 30 24 10 42 11 C52 11 60 6 66 13 Q57 15 57 21 Q65 35 58 49 L64 62Z",
+  ),
   ("#5b2f94", disc(40, 34, 14)),
   ("#f7c23c", "M22 42 Q40 47 58 42 L57 51 Q40 56 23 51Z M56 45 L73 39 L75 48 L57 51Z"),
   (line, "M31 45 v7 M40 46 v7 M49 45 v7"),

@@ -124,7 +124,6 @@ fn pile_of(part: Part, own: OwnCards, edit rng: Rng) -> List<Card> {
   var pile = some_of_his(part, 2 * hand_size(part) - yours.size, edit rng)
   for i, card in yours {
     invariant pile.size == 2 * hand_size(part) - yours.size + i
-    invariant if part == :beginning { pile.all(held => held.part == :beginning) }
     invariant every j in 0..i { pile.has(yours[j]) }
 
     pile.insert(rng.below(pile.size + 1), card)

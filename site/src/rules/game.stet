@@ -89,6 +89,7 @@ pub fn Game.moves(self) -> List<Move> {
     }
   }
 
+  // So there are no moves just when no story takes any card.
   prove every card, held in @hands.of(player) {
     every story, hanging in @stories { hanging.takes(held) == moves.has(Move { card, story }) }
   }

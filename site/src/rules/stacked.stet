@@ -4,7 +4,6 @@
 // up, where none of his cards fits, and one of your endings does.
 import ./best_play { a_best_move, a_sure_win_is_sure, cards_held, is_sure_win, nobody_has_to_slip }
 import ./card { Card }
-import ./chances { a_move_returns }
 import ./deal { OwnCards, has_all, is_fresh, of_part }
 import ./game { Game, Hands, Move }
 import ./phrases

@@ -7,7 +7,7 @@ spec fn are_dead(dead_ends: Set<Standing>) -> Bool {
   }
 }
 
-pub proof fn a_move_returns(game: Game, move: Move) {
+proof fn a_move_returns(game: Game, move: Move) {
   require fits_in_memory(game) and game.allows(move)
   claim game.after(move) returns _
 }

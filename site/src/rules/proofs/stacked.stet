@@ -28,7 +28,6 @@ proof fn stays_in_the_bag(game: Game, mover: Player, move: Move) {
   claim game.after(move) returns _
   claim is_in_the_bag(game.after(move))
 
-  a_move_returns(game, move)
   an_ending_has_three_words(game.hands.of(mover)[move.card])
 }
 
@@ -40,7 +39,6 @@ proof fn the_bag_is_won(game: Game) {
   place = game.hands.yours.find_where(card => card.part == :ending and card.words.size == 3) else 0
   landing = Move { card: place, story: 0 }
   is_waiting = game.stories[0].keeper is none
-  prove if is_waiting { game.stories[0].takes(game.hands.yours[place]) }
   if game.turn is some(mover) {
     move = if mover == :you and is_waiting {
       landing
@@ -62,7 +60,6 @@ proof fn your_first_card_wins(game: Game) {
   claim is_sure_win(game)
 
   move = Move { card: 0, story: 0 }
-  a_move_returns(game, move)
   the_bag_is_won(game.after(move))
   a_sure_win_is_sure(game, move)
 }
