@@ -74,6 +74,24 @@ test "deals with a player's phrases never change, or addresses that people have 
   expect fingerprint(lines) == "fd6aa391784380cb"
 }
 
+// Players could write these before they were his.
+const since_his: List<Text> = [
+  "b-Uncle-Frog.b-A-hungry-goat.m-danced.m-lost-a-shoe.m-challenged-a-pumpkin-to-a-duel",
+  "e-apologized-and-exploded.e-laughed-and-ran-away.e-sighed-and-went-home",
+  "e-grew-wise-and-forgot-everything.e-told-the-story-and-took-the-credit",
+  "b-An-elephant-on-a-bicycle.b-DANCED.e-sailed-away-and-sent-the-moon-a-postcard",
+]
+
+test "deals with phrases that have since become his never change, or addresses that people have kept would open other games" {
+  var lines = List<Text>()
+  for number, cards in since_his {
+    (seed, own) = deal_name.read("own.{number}.{cards}.end") else panic("{cards} no longer opens")
+    lines.push(described(History(seed, own: own).game))
+  }
+
+  expect fingerprint(lines) == "11068d91d84607c8"
+}
+
 test "stacked deals never change, or addresses that people have kept would open other games" {
   var lines = List<Text>(), rng = random.new(0)
   for _ in 0..50 {
