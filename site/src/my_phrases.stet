@@ -41,7 +41,7 @@ pub view MyPhrases(on.close) {
   <Dialog class="page book" aria-label="Your phrase book" on.close={on.close()}>
     <header>
       <h2>"Phrase book"</h2>
-      <button class="primary" on.click={on.close()}>"Close"</button>
+      <button on.click={on.close()}>"Close"</button>
     </header>
     <form on.submit={add_typed()}>
       <fieldset aria-label="Part">
@@ -69,7 +69,7 @@ pub view MyPhrases(on.close) {
           value={edit @typed}
           on.input={@remark = remarks.invitation}
         />
-        <button disabled={phrase_book.is_loading}>"Add"</button>
+        <button class="primary" disabled={phrase_book.is_loading}>"Add"</button>
       </div>
     </form>
     <div class="verdict" id="verdict">

@@ -106,3 +106,14 @@ test "a double click removes just one phrase" {
   tab.double_click("Remove {tab.texts(css(".wording"))[0]}")
   expect tab.is_visible("In your book: 2 of 60")
 }
+
+test "Add is the bright button and Close is plain, though the storybook's Close is bright" {
+  (width, height) = each((1280, 800), (375, 667))
+  tab = open_game()
+  tab.resize(width, height)
+  tab.click("My phrases")
+  expect tab.texts(css("dialog button.primary")) == ["Add"]
+  tab.click("Close")
+  tab.click("Storybook")
+  expect tab.texts(css("dialog button.primary")) == ["Close"]
+}
