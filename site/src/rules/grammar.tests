@@ -3,7 +3,7 @@
 import ./card { Word }
 
 const names = "Anansi Auntie Chicken Crocodile Elephant Frog Ghana Grandmother Hornet Kumasi "
-  + "Leopard Little Professor Python Tuesday"
+  + "Leopard Little Professor Python Tuesday Uncle"
 
 // None of these stands for the hero, so none can disagree with a beginning.
 const pronouns = "anyone everything it nobody nothing"
@@ -12,20 +12,21 @@ const singular_determiners = "a an every one"
 const determiners = "no somebody's the"
 
 const modifiers = "ambitious apologetic chief's cold eleven fastest fixed forgetful good handsome "
-  + "hot hundred impatient important long loudest lovely nine second single small spotless "
+  + "hot hundred hungry impatient important long loudest lovely nine second single small spotless "
   + "suspicious tallest tangled vegetarian world's"
 
 const degrees = "badly extremely most very"
 
 // These need a determiner.
-const singular_nouns = "address bakery bean beehive bow calabash chicken crocodile drum echo "
-  + "elephant fine forest frog goat hat hippo hornet king leopard mango moon mountain palm party "
-  + "porcupine pot python race rainbow reason river rock sea sofa speech star sun tortoise tree yam"
+const singular_nouns = "address bakery bean beehive bicycle bow calabash chicken crocodile drum "
+  + "duel echo elephant fine forest frog goat hat hippo hornet king leopard mango moon mountain "
+  + "palm party porcupine postcard pot pumpkin python race rainbow reason river rock sea shoe sofa "
+  + "speech star story sun tortoise tree yam"
 
 // These can do without one, and can't follow "a".
-const bare_nouns = "amends ants asking breakfast coconuts dancing dinner disguise feathers feet "
-  + "fufu lunch manners market mosquitoes ones opera opinions pajamas peppers plantains rain soup "
-  + "stars thunder town trousers umbrellas wind wings wisdom"
+const bare_nouns = "amends ants asking breakfast coconuts credit dancing dinner disguise feathers "
+  + "feet fufu lunch manners market mosquitoes ones opera opinions pajamas peppers plantains rain "
+  + "soup stars thunder town trousers umbrellas wind wings wisdom"
 
 const prepositions = "about against behind except for in into of on to with without"
 
@@ -34,14 +35,14 @@ const adverbs = "after asleep away backward down ever home noisily off once over
 
 // These are in the past tense, so they agree with any hero.
 const verbs_alone = "apologized argued blushed bowed burped cheered danced eloped evaporated "
-  + "fainted fell flew floated giggled grinned hiccuped hid jumped lived overslept panicked "
-  + "retired sat settled shrugged sneezed somersaulted sprouted tripped vanished went whistled "
-  + "winked yawned yodeled"
+  + "exploded fainted fell flew floated giggled grinned hiccuped hid jumped laughed lived "
+  + "overslept panicked ran retired sailed sat settled shrugged sighed sneezed somersaulted "
+  + "sprouted tripped vanished went whistled winked yawned yodeled"
 
-const verbs_with_object = "ate became blamed borrowed climbed counted denied gave grew had "
-  + "insulted invented invited ironed juggled kept learned left lost made married meant misplaced "
-  + "mistook opened packed paid rode sold sprouted stuffed sued swallowed threw tickled told took "
-  + "traded wore"
+const verbs_with_object = "ate became blamed borrowed challenged climbed counted denied forgot "
+  + "gave grew had insulted invented invited ironed juggled kept learned left lost made married "
+  + "meant misplaced mistook opened packed paid rode sold sprouted stuffed sued swallowed threw "
+  + "tickled told took traded wore"
 
 fn is_in(word: Str, list: Str) -> Bool { list.split(' ').has(word) }
 
@@ -100,11 +101,11 @@ fn is_detail(words: [Word]) -> Bool {
 pub fn is_deed(words: [Word]) -> Bool {
   match words {
     [] => false
-    ["said", "sorry"] | ["became", "king"] | ["gave", "up"] => true
+    ["said", "sorry"] | ["became", "king"] | ["gave", "up"] | ["grew", "wise"] => true
     ["is", "there", ..] => is_detail(words[2..])
     ["blew", "out", ..] => is_thing(words[2..])
     ["forgot", "to", "invite", ..] => is_thing(words[3..])
-    ["taught", ..] => is_pair(words[1..], is_thing, is_thing)
+    ["sent", ..] | ["taught", ..] => is_pair(words[1..], is_thing, is_thing)
     ["put", ..] =>
       is_pair(words[1..], is_thing, rest => rest is ["on", ..] and is_detail(rest[1..]))
     [verb, ..] => (is_in(verb, verbs_alone) and is_detail(words[1..]))

@@ -7,7 +7,7 @@
 // No phrase has a pronoun for the character, so none can disagree with a beginning.
 //
 // Addresses that people have kept draw from these lists, so their words and their order are fixed
-// for good (old_addresses.tests). New phrases need lists of their own, and a new kind of address.
+// for good (old_addresses.tests). New phrases need a new edition, and a new kind of address.
 import ./card { Card }
 
 pub type Hero =
@@ -104,11 +104,41 @@ const ending_phrases: List<Text> = [
   "threw a party and forgot to invite anyone",
 ]
 
+// These two and `beginnings` are the first edition, which every later one includes.
 pub const middles: List<Card> = middle_phrases.map(phrase => Card(:middle, phrase))
 pub const endings: List<Card> = ending_phrases.map(phrase => Card(:ending, phrase))
 
 pub fn beginnings(hero: Hero) -> List<Card> {
   introductions(hero).map(phrase => Card(:beginning, phrase))
+}
+
+pub type Edition = first | second
+
+pub const latest_edition = Edition.second
+
+const twelve_more: List<Card> = [
+  Card(:beginning, "Uncle Frog"),
+  Card(:beginning, "A hungry goat"),
+  Card(:beginning, "An elephant on a bicycle"),
+  Card(:middle, "danced"),
+  Card(:middle, "lost a shoe"),
+  Card(:middle, "challenged a pumpkin to a duel"),
+  Card(:ending, "apologized and exploded"),
+  Card(:ending, "laughed and ran away"),
+  Card(:ending, "sighed and went home"),
+  Card(:ending, "grew wise and forgot everything"),
+  Card(:ending, "told the story and took the credit"),
+  Card(:ending, "sailed away and sent the moon a postcard"),
+]
+
+// The cards that an edition has beyond the first's.
+pub table additions(edition: Edition) -> List<Card> {
+  :first  => []
+  :second => twelve_more
+}
+
+pub fn all_cards(edition: Edition) -> List<Card> {
+  Hero.all.flat_map(beginnings) + middles + endings + additions(edition)
 }
 
 // The first of his characters that a story's beginning names. A player's own may name none.

@@ -1,7 +1,9 @@
 // These hold each phrase to the shape that keeps every story grammatical.
+import ./card { Part }
+import ./deal { of_part }
 import ./grammar { is_deed, is_subject }
 
-fn every_card() -> List<Card> { Hero.all.flat_map(beginnings) + middles + endings }
+fn every_card() -> List<Card> { all_cards(latest_edition) }
 
 test "a beginning is the subject of the sentence, and names its own hero" {
   for hero in Hero.all {
@@ -13,18 +15,29 @@ test "a beginning is the subject of the sentence, and names its own hero" {
   }
 }
 
+test "the second edition's beginnings are subjects too, about his frog, goat and elephant" {
+  added = of_part(additions(:second), :beginning)
+  expect added.all(card => card.words[0][0] is 'A'..='Z' and is_subject(card.words))
+  expect added.filter_map(card => hero_of([card])) == [:frog, :goat, :elephant]
+}
+
+test "each of the twelve drops one knot for each word" {
+  expect Part.all.map(part => of_part(additions(:second), part).map(card => card.drop()))
+    == [[2, 3, 5], [1, 3, 6], [3, 4, 4, 5, 7, 8]]
+}
+
 test "a player's beginning is about the first of his characters that it names, if any" {
   expect hero_of([Card(:beginning, "A FROG on a tortoise")]) == :frog
   expect hero_of([Card(:beginning, each("My cousin Zoë", "The goat's dentist", "Yamoah"))]) is none
 }
 
 test "a middle is one deed, and leaves the list of deeds open" {
-  words = each(middles).words
+  words = each(of_part(every_card(), :middle)).words
   expect is_deed(words) and not words.has("and")
 }
 
 test "an ending is two deeds joined by one and" {
-  words = each(endings).words
+  words = each(of_part(every_card(), :ending)).words
   expect words.count(word => word == "and") == 1
   joint = words.find("and") else panic("there is one")
   expect is_deed(words[..joint]) and is_deed(words[joint + 1..])
@@ -60,7 +73,9 @@ test "the grammar refuses what isn't a deed" {
 }
 
 test "only a beginning starts with a capital" {
-  for card in middles + endings { expect card.words[0][0] is 'a'..='z' }
+  for card in every_card() {
+    if card.part != :beginning { expect card.words[0][0] is 'a'..='z' }
+  }
 }
 
 test "no pronoun can disagree with a hero" {
