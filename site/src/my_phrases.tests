@@ -71,6 +71,8 @@ test "he says which rule a phrase breaks, and leaves it to be corrected" {
     ("ending", "and went home", "{one_and}"),
     ("ending", "ate and drank and slept", "{one_and}"),
     ("middle", "SNEEZED", "A fine phrase, but it's already one of mine."),
+    ("middle", "DANCED", "A fine phrase, but it's already one of mine."),
+    ("ending", "Laughed and ran away.", "A fine phrase, but it's already one of mine."),
     ("beginning", "ate a SANDWICH", "That one is already in your book."),
   ] {
     add_phrase(tab, part, typed)
@@ -80,7 +82,8 @@ test "he says which rule a phrase breaks, and leaves it to be corrected" {
 
   add_phrase(tab, "middle", "tickled the hippopotamuses")
   add_phrase(tab, "middle", "ran all the way to the big sea")
-  expect tab.is_visible("In your book: 3 of 60")
+  add_phrase(tab, "middle", "danced badly")
+  expect tab.is_visible("In your book: 4 of 60")
 }
 
 test "typing a 3 doesn't choose a thread" {

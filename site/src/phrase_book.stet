@@ -15,10 +15,11 @@ pub live is_loading = @saved.is_loading
 pub live book: Book = book_of(@saved.all.values())
 
 // What's saved may have come from another version, or from two tabs at once, so it's judged again.
+// That goes by the first edition, so that you don't lose a phrase that has since become his.
 fn book_of(records: [Written]) -> Book {
   var found = Book()
   for record in records.sorted_by(it => it.added) {
-    found.add(record.part, record.phrase) catch _ { continue }
+    found.add(record.part, record.phrase, edition: :first) catch _ { continue }
   }
 
   found

@@ -67,3 +67,23 @@ test "a 61st phrase is refused, and one that another tab saved at that moment wa
   tab.click("Remove {cards[0].phrase()}")
   expect tab.is_visible("In your book: 60 of 60") and tab.is_visible("Remove ran")
 }
+
+test "a phrase that you wrote before it was his stays in your book and your deals, until it's removed" {
+  tab = open_game()
+  tab.store_file(
+    "phrases/danced",
+    json.encode(Written { added: Clock.now(), part: :middle, phrase: "danced" }).bytes,
+  )
+  tab.visit("/")
+  dealt = tab.texts(css(".phrase"))
+  expect book_in(tab) == ["danced"] and dealt.count(phrase => phrase == "danced") == 1
+
+  tab.click("My phrases")
+  tab.click("Remove danced")
+  tab.reload()
+  expect book_in(tab).is_empty() and tab.texts(css(".phrase")) == dealt
+  tab.click("My phrases")
+  tab.click("Keep danced")
+  expect tab.is_visible("A fine phrase, but it's already one of mine.")
+  expect tab.is_visible("In your book: 0 of 60")
+}

@@ -1,7 +1,7 @@
 // A player's own phrases, and the rules for writing one.
 import unicode
 import ./card { Card, Part, Word, has_right_ands, leg_count }
-import ./phrases { Hero }
+import ./phrases { Edition, latest_edition }
 
 pub const book_limit = 60
 
@@ -16,7 +16,8 @@ pub type Refusal =
 
 pub type Book { pub readonly cards: List<Card> }
   claim @cards.size <= 60
-  claim every card in @cards { not is_his(card) }
+  // A phrase that became his in a later edition stays with whoever had written it already.
+  claim every card in @cards { not is_his(card, :first) }
   claim every i, card in @cards {
     every earlier in 0..i { wording(@cards[earlier]) != wording(card) }
   }
@@ -27,15 +28,19 @@ pub fn Book.new() -> Book { Book { cards: [] } }
 // capitals, since those of ı and ß don't lead back to them.
 pub fn wording(card: Card) -> Text { unicode.lower_simple(unicode.upper(card.phrase())) }
 
-const his_wordings: List<Text> =
-  (Hero.all.flat_map(phrases.beginnings) + phrases.middles + phrases.endings).map(wording)
-
-fn is_his(card: Card) -> Bool { his_wordings.has(wording(card)) }
-
-pub fn Book.has(self, card: Card) -> Bool {
+// Whether one of these cards has this one's wording.
+pub fn has_wording(cards: [Card], card: Card) -> Bool {
   wanted = wording(card)
-  @cards.any(kept => wording(kept) == wanted)
+  cards.any(other => wording(other) == wanted)
 }
+
+const first_wordings: List<Text> = phrases.all_cards(:first).map(wording)
+
+fn is_his(card: Card, edition: Edition) -> Bool {
+  first_wordings.has(wording(card)) or has_wording(phrases.additions(edition), card)
+}
+
+pub fn Book.has(self, card: Card) -> Bool { has_wording(@cards, card) }
 
 pub fn tidy(part: Part, typed: Str) -> Text {
   words = unicode.words(unicode.trim(typed).trim_suffix("."))
@@ -61,21 +66,21 @@ fn printed(part: Part, phrase: Str) -> Card {
   Card { part, words }
 }
 
-// The card that `add` would add.
-pub fn Book.judge(self, part: Part, typed: Str) -> Card {
+// The card that `add` would add. Only the edition's phrases count as his.
+pub fn Book.judge(self, part: Part, typed: Str, edition: Edition = latest_edition) -> Card {
   // No card is refused unless it's his or yours already, or the book is full.
   claim if printed(part, tidy(part, typed)) returns written {
-    fails == (is_his(written) or @has(written) or @cards.size == 60)
+    fails == (is_his(written, edition) or @has(written) or @cards.size == 60)
   }
 
   card = printed(part, tidy(part, typed))
-  if is_his(card) { fail Refusal.already_his }
+  if is_his(card, edition) { fail Refusal.already_his }
   if @has(card) { fail Refusal.already_yours }
   if @cards.size == book_limit { fail Refusal.book_full }
   card
 }
 
-pub fn Book.add(edit self, part: Part, typed: Str) {
+pub fn Book.add(edit self, part: Part, typed: Str, edition: Edition = latest_edition) {
   spec before = old @cards
   claim if fails { @cards == before }
   claim if succeeds {
@@ -85,7 +90,7 @@ pub fn Book.add(edit self, part: Part, typed: Str) {
       and card.phrase() == tidy(part, typed)
   }
 
-  @cards.push(@judge(part, typed))
+  @cards.push(@judge(part, typed, edition: edition))
 }
 
 // A card's tale, with one of his phrases for each other part.

@@ -34,11 +34,21 @@ test verdict {
   :beginning, "sneezed"                          => :already_his
   :middle, "auntie python"                       => :already_his
   :ending, "Bowed AND vanished."                 => :already_his
+  :middle, "DANCED"                              => :already_his
+  :ending, "Laughed and ran away."               => :already_his
+  :middle, "uncle frog"                          => :already_his
+  :middle, "danced badly"                        => none
   :middle, "FED THE MƆƆN"                        => :already_yours
   :middle, "fed the moon"                        => none
   :middle, "tickled the hippopotamuses"          => none
   :middle, "ate a sandwich"                      => none
   :middle, "ran all the way to the big sea"      => none
+}
+
+test "none of his phrases can be typed, old or new" {
+  for card in phrases.all_cards(:second) {
+    expect verdict(card.part, card.phrase()) == :already_his
+  }
 }
 
 test "a 61st phrase is refused, unless it breaks an earlier rule" {

@@ -28,13 +28,14 @@ pub fn read(name: Str) -> (u32, OwnCards)? {
   if write(seed, own) == name { (seed, own) } else { none }
 }
 
-// Phrases that are sent have to keep the same rules as those that are typed.
+// Phrases that are sent have to keep the same rules as those that are typed, but may have been
+// written as early as the first edition.
 fn book_of(listed: Str) -> Book? {
   var book = Book()
   for field in listed.split('.') {
     (letter, words) = field.cut('-')
     part = try Part.all.first_where(it => initial(it) == letter)
-    book.add(part, (try words).replace("-", " ")) catch _ { return none }
+    book.add(part, (try words).replace("-", " "), edition: :first) catch _ { return none }
   }
 
   book
