@@ -1,12 +1,13 @@
-// Shuffling and dealing. The same seed always gives the same deal.
+// Shuffling and dealing. The same seed and edition always give the same deal.
 //
 // Addresses that people have kept rely on that, so what's dealt here is fixed for good
 // (old_addresses.tests). That includes the moves that `is_lively` gets from tactics.stet.
 import random { Rng }
 import ./best_play { cards_held, is_sure_win }
+import ./book { has_wording }
 import ./card { Card, Part }
 import ./game { Game, Hands, story_count }
-import ./phrases { Hero }
+import ./phrases { Edition, Hero, hero_of }
 import ./stacked { stacked_deal }
 import ./tactics { Mood, best_move, can_force_win }
 
@@ -39,35 +40,35 @@ pub fn draw(book: [Card], edit rng: Rng) -> OwnCards {
 
 // Many shuffles are lost from the start, or so cagey that hardly a story lands. Anansi is too good
 // a host to deal those, so he shuffles again.
-pub fn deal(seed: u32) -> Game {
+pub fn deal(seed: u32, edition: Edition) -> Game {
   claim is_sure_win(result) and is_lively(result)
   claim is_fresh(result)
 
   var rng = random.new(seed)
   loop {
-    game = shuffle([], edit rng)
+    game = shuffle([], edition, edit rng)
     if is_lively(game) and can_force_win(game) { return game }
   }
 }
 
 // A deal that has these cards in place of some of his.
-pub fn deal_with(seed: u32, own: OwnCards) -> Game {
+pub fn deal_with(seed: u32, own: OwnCards, edition: Edition) -> Game {
   claim is_sure_win(result) and is_fresh(result) and has_all(result, own)
 
-  if own.is_empty() { deal(seed) } else { shuffle_or_stack(seed, own) }
+  if own.is_empty() { deal(seed, edition) } else { shuffle_or_stack(seed, own, edition) }
 }
 
 // With the most lopsided cards that were tried, about one shuffle in 25 passes.
 const most_shuffles = 500
 
 // Nobody can try every book, so this doesn't count on a shuffle passing.
-fn shuffle_or_stack(seed: u32, own: OwnCards) -> Game {
+fn shuffle_or_stack(seed: u32, own: OwnCards, edition: Edition) -> Game {
   claim terminates
   claim is_sure_win(result) and is_fresh(result) and has_all(result, own)
 
   var rng = random.new(seed)
   for _ in 0..most_shuffles {
-    game = shuffle(own, edit rng)
+    game = shuffle(own, edition, edit rng)
     if is_lively(game) and can_force_win(game) { return game }
   }
 
@@ -97,16 +98,16 @@ fn is_lively(take game: Game) -> Bool {
   game.score(:you) + game.score(:anansi) >= 2
 }
 
-fn shuffle(own: OwnCards, edit rng: Rng) -> Game {
+fn shuffle(own: OwnCards, edition: Edition, edit rng: Rng) -> Game {
   claim is_fresh(result)
   claim has_all(result, own)
 
   var hands = Hands { yours: [], his: [] }
-  beginnings = pile_of(:beginning, own, edit rng)
+  beginnings = pile_of(:beginning, own, edition, edit rng)
   share(beginnings, edit hands)
   prove beginnings[..2].has(hands.yours[0])
-  share(pile_of(:middle, own, edit rng), edit hands)
-  share(pile_of(:ending, own, edit rng), edit hands)
+  share(pile_of(:middle, own, edition, edit rng), edit hands)
+  share(pile_of(:ending, own, edition, edit rng), edit hands)
 
   lengths = List.filled_by(longest_thread - shortest_thread + 1, i => shortest_thread + i)
   game = Game(rng.sample(lengths, story_count), hands)
@@ -115,13 +116,13 @@ fn shuffle(own: OwnCards, edit rng: Rng) -> Game {
 }
 
 // Both hands' cards of one part. Yours go in at random places, so that either hand may get them.
-fn pile_of(part: Part, own: OwnCards, edit rng: Rng) -> List<Card> {
+fn pile_of(part: Part, own: OwnCards, edition: Edition, edit rng: Rng) -> List<Card> {
   claim result.size == 2 * hand_size(part)
   claim if part == :beginning { result.all(card => card.part == :beginning) }
   claim every card in own { card.part != part or result.has(card) }
 
   yours = of_part(own, part)
-  var pile = some_of_his(part, 2 * hand_size(part) - yours.size, edit rng)
+  var pile = some_of_his(part, 2 * hand_size(part) - yours.size, own, edition, edit rng)
   for i, card in yours {
     invariant pile.size == 2 * hand_size(part) - yours.size + i
     invariant every j in 0..i { pile.has(yours[j]) }
@@ -132,23 +133,36 @@ fn pile_of(part: Part, own: OwnCards, edit rng: Rng) -> List<Card> {
   pile
 }
 
-// No two of his beginnings are about one hero.
-fn some_of_his(part: Part, count: Size, edit rng: Rng) -> List<Card> {
-  require count <= 8
+// No two of his beginnings are about one hero. You may have written one of the edition's additions
+// before he did, and yours then stands for his.
+fn some_of_his(
+  part: Part,
+  count: Size,
+  own: OwnCards,
+  edition: Edition,
+  edit rng: Rng,
+) -> List<Card> {
+  require count <= 2 * hand_size(part)
   claim result.size == count
   claim if part == :beginning { result.all(card => card.part == :beginning) }
 
-  if part == :middle { return rng.sample(phrases.middles, count) }
-  if part == :ending { return rng.sample(phrases.endings, count) }
+  added = of_part(phrases.additions(edition), part)
+  spare = added.filter(card => not has_wording(own, card))
+  if part == :middle { return rng.sample(phrases.middles + spare, count) }
+  if part == :ending { return rng.sample(phrases.endings + spare, count) }
+
+  heroes = Hero.all.filter(hero => about(hero, added).all(card => spare.has(card)))
   var beginnings = List<Card>()
-  for hero in rng.sample(Hero.all, count) {
+  for hero in rng.sample(heroes, count) {
     invariant every card in beginnings { card.part == :beginning }
 
-    beginnings.append(rng.sample(phrases.beginnings(hero), 1))
+    beginnings.append(rng.sample(phrases.beginnings(hero) + about(hero, added), 1))
   }
 
   beginnings
 }
+
+fn about(hero: Hero, cards: [Card]) -> List<Card> { cards.filter(card => hero_of([card]) == hero) }
 
 // Gives each player half of the cards, with the shortest first.
 fn share(cards: [Card], edit hands: Hands) {

@@ -3,6 +3,7 @@ import ./best_play { a_sure_win_is_sure, is_sure_win }
 import ./card { Card }
 import ./deal { OwnCards, deal_with }
 import ./game { Game, Move }
+import ./phrases { Edition }
 import ./story { Player }
 import ./tactics { can_force_win }
 
@@ -11,11 +12,12 @@ data Turn { before: Game, move: Move }
 pub type History {
   pub readonly seed: u32,
   pub readonly own: OwnCards,
+  pub readonly edition: Edition,
   pub readonly game: Game,
   turns: List<Turn>,
 }
   // Every game here was really reached: the first was dealt, and a legal move led to each other.
-  claim game_at(@turns, @game, 0) == deal_with(@seed, @own)
+  claim game_at(@turns, @game, 0) == deal_with(@seed, @own, @edition)
     and is_sure_win(game_at(@turns, @game, 0))
   claim game_at(@turns, @game, 0).turn == :you
   claim every i, turn in @turns {
@@ -33,10 +35,13 @@ spec fn game_at(turns: [Turn], now: Game, played: Int) -> Game {
   if 0 <= played < turns.size { turns[played].before } else { now }
 }
 
-pub fn History.new(seed: u32, own: OwnCards = []) -> History {
-  claim result.seed == seed and result.own == own and not result.has_begun()
+pub fn History.new(seed: u32, own: OwnCards = [], edition: Edition = :first) -> History {
+  claim result.seed == seed
+    and result.own == own
+    and result.edition == edition
+    and not result.has_begun()
 
-  History { seed, own, game: deal_with(seed, own), turns: [] }
+  History { seed, own, edition, game: deal_with(seed, own, edition), turns: [] }
 }
 
 pub fn History.play(edit self, move: Move) {
@@ -44,6 +49,7 @@ pub fn History.play(edit self, move: Move) {
   claim @game == (old @game).after(move)
   claim @seed == old @seed
     and @own == old @own
+    and @edition == old @edition
     and @turns == old @turns + [Turn { before: old @game, move }]
 
   @turns.push(Turn { before: @game, move })
@@ -60,7 +66,10 @@ pub fn History.has_begun(self) -> Bool {
 // Goes back to just before your last card, which takes back Anansi's replies too.
 pub fn History.take_back(edit self) {
   spec played = old @turns
-  claim @seed == old @seed and @own == old @own and @turns.is_prefix_of(played)
+  claim @seed == old @seed
+    and @own == old @own
+    and @edition == old @edition
+    and @turns.is_prefix_of(played)
   claim if played.any(turn => turn.before.turn == :you) {
     @turns.size < played.size
       and @game == played[@turns.size].before
@@ -115,7 +124,10 @@ pub fn History.slipped_move(self) -> (Card, Size)? {
 }
 
 pub fn History.return_to_slip(edit self) {
-  claim @seed == old @seed and @own == old @own and @turns.is_prefix_of(old @turns)
+  claim @seed == old @seed
+    and @own == old @own
+    and @edition == old @edition
+    and @turns.is_prefix_of(old @turns)
   claim is_sure_win(@game)
   claim if is_sure_win(old @game) { self == old self } else { is_slip(old self, @turns.size) }
 
@@ -156,13 +168,22 @@ spec fn spells_move(notation: [u8], turn: Int, move: Move) -> Bool {
 }
 
 // Anyone can write a notation, so it's only followed as far as it keeps to the rules.
-pub fn History.replay(seed: u32, notation: Str, own: OwnCards = []) -> History {
-  claim result.seed == seed and result.own == own and follows(result, notation)
+pub fn History.replay(
+  seed: u32,
+  notation: Str,
+  own: OwnCards = [],
+  edition: Edition = :first,
+) -> History {
+  claim result.seed == seed
+    and result.own == own
+    and result.edition == edition
+    and follows(result, notation)
 
-  var history = History(seed, own: own)
+  var history = History(seed, own: own, edition: edition)
   while read_move(notation, history.turns.size) is some(move) and history.game.allows(move) {
     invariant history.seed == seed
       and history.own == own
+      and history.edition == edition
       and starts_with_turns(notation, history.turns)
 
     history.play(move)
@@ -191,11 +212,21 @@ fn read_move(notation: [u8], turn: Size) -> Move? {
 
 // Replaying a history's notation, as a reload does, gives back the same game and the same turns.
 pub proof fn replays_exactly(history: History) {
-  claim if History.replay(history.seed, history.notation(), own: history.own) returns replayed {
+  claim if History.replay(
+    history.seed,
+    history.notation(),
+    own: history.own,
+    edition: history.edition,
+  ) returns replayed {
     replayed == history
   }
 
-  if History.replay(history.seed, history.notation(), own: history.own) returns replayed {
+  if History.replay(
+    history.seed,
+    history.notation(),
+    own: history.own,
+    edition: history.edition,
+  ) returns replayed {
     only_one_follows(history, replayed, history.notation())
   }
 }
@@ -204,6 +235,7 @@ proof fn only_one_follows(written: History, replayed: History, notation: [u8]) {
   require spells(notation, written.turns)
   require replayed.seed == written.seed
     and replayed.own == written.own
+    and replayed.edition == written.edition
     and follows(replayed, notation)
   claim replayed == written
 
@@ -212,7 +244,8 @@ proof fn only_one_follows(written: History, replayed: History, notation: [u8]) {
 }
 
 proof fn same_moves_same_games(a: History, b: History, played: Int) {
-  require a.seed == b.seed and a.own == b.own and 0 <= played <= min(a.turns.size, b.turns.size)
+  require a.seed == b.seed and a.own == b.own and a.edition == b.edition
+  require 0 <= played <= min(a.turns.size, b.turns.size)
   require every i in 0..played { a.turns[i].move == b.turns[i].move }
   claim every i in 0..played { a.turns[i] == b.turns[i] }
   claim game_at(a.turns, a.game, played) == game_at(b.turns, b.game, played)
