@@ -3,13 +3,14 @@ import router
 import ./rules/deal { OwnCards }
 import ./rules/deal_name
 import ./rules/history { History }
+import ./rules/phrases { Edition }
 
 pub fn read() -> History? {
-  (seed, own) = try named_deal()
-  History.replay(seed, moves(), own: own)
+  (seed, own, edition) = try named_deal()
+  History.replay(seed, moves(), own: own, edition: edition)
 }
 
-pub fn named_deal() -> (u32, OwnCards)? { deal_name.read(try router.query("deal")) }
+pub fn named_deal() -> (u32, OwnCards, Edition)? { deal_name.read(try router.query("deal")) }
 
 fn moves() -> Text { router.query("moves") else "" }
 
@@ -30,5 +31,6 @@ fn has_two(name: Str) -> Bool {
 }
 
 pub fn write(history: History) {
-  router.replace("?deal={deal_name.write(history.seed, history.own)}&moves={history.notation()}")
+  name = deal_name.write(history.seed, history.own, history.edition)
+  router.replace("?deal={name}&moves={history.notation()}")
 }

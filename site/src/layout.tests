@@ -255,7 +255,9 @@ const widest_cards: List<Card> = [
 ]
 
 // A deal of those cards, in which Aso would start with the first.
-fn widest_deal() -> Text { "/?deal={deal_name.write(0, widest_cards).percent_encode()}" }
+fn widest_deal() -> Text {
+  "/?deal={deal_name.write(0, widest_cards, :first).percent_encode()}"
+}
 
 test "a word of 14 characters is neither clipped nor split, on its card or on a thread" {
   set_time_limit(120s)

@@ -149,7 +149,7 @@ test "a friend gets the same game, and is offered its phrases" {
 
 test "a stranger rides on the thread, in the tale and in the storybook" {
   tab = open_address(
-    "/?deal={deal_name.write(25, three_phrases).percent_encode()}&moves=0b1a0c3c2c1a"
+    "/?deal={deal_name.write(25, three_phrases, :first).percent_encode()}&moves=0b1a0c3c2c1a"
   )
   expect tab.attribute(css("#thread-2 .hero"), "data-hero") == "stranger"
   take_turn(tab, "yawned and became king", "Right")

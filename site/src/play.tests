@@ -57,11 +57,12 @@ fn expect_page_to_show(tab: BrowserTab, referee: Referee) {
 
 test "a referee agrees with the page for a whole game, with mistakes, Take back and reloads" {
   set_time_limit(120s)
-  number = each(0..15)
+  number = each(0..18)
   var rng = random.new(number)
   tab = open_game(deal: 9_001 * number)
   if number >= 12 {
-    name = deal_name.write(u32(number), draw(random_book(edit rng), edit rng))
+    own = if number < 16 { draw(random_book(edit rng), edit rng) } else { [] }
+    name = deal_name.write(u32(number), own, if number < 15 { :first } else { :second })
     tab.visit("/?deal={name.percent_encode()}")
   }
 

@@ -1,11 +1,19 @@
-// How an address names a deal. One with only his phrases is named by its seed, as in "77". One with
-// a player's own also lists them, as in "own.77.b-My-cousin.m-fed-the-moon.end".
+// How an address names a deal: by its edition, its seed and any phrases of a player's own, as in
+// "v2.77.end" or "v2.77.b-My-cousin.m-fed-the-moon.end". That's one piece, with a word at each end,
+// so that no start of it names another deal.
 //
-// That's one piece, with a word at each end, so that no start of it names another deal. Addresses
-// that people have kept rely on both kinds, so they're fixed for good (old_addresses.tests).
+// The first edition's names start with "own", or are just the seed if all the phrases are his.
+// Addresses that people have kept rely on every kind, so they're fixed for good
+// (old_addresses.tests).
 import ./book { Book }
 import ./card { Card, Part }
 import ./deal { OwnCards }
+import ./phrases { Edition }
+
+table first_word(edition: Edition) -> Str {
+  :first  => "own"
+  :second => "v2"
+}
 
 table initial(part: Part) -> Str {
   :beginning => "b"
@@ -13,19 +21,23 @@ table initial(part: Part) -> Str {
   :ending    => "e"
 }
 
-pub fn write(seed: u32, own: OwnCards) -> Text {
-  if own.is_empty() { return "{seed}" }
-  "own.{seed}.{own.map(card => "{initial(card.part)}-{card.words.join("-")}").join(".")}.end"
+pub fn write(seed: u32, own: OwnCards, edition: Edition) -> Text {
+  if edition == :first and own.is_empty() { return "{seed}" }
+  listed = own.map(card => ".{initial(card.part)}-{card.words.join("-")}").join("")
+  "{first_word(edition)}.{seed}{listed}.end"
 }
 
-pub fn read(name: Str) -> (u32, OwnCards)? {
-  if name.to_int() is some(number) { return (try u32.of(number), []) }
-  (number, listed) = (try (try name.strip_prefix("own.")).strip_suffix(".end")).cut('.')
+pub fn read(name: Str) -> (u32, OwnCards, Edition)? {
+  if name.to_int() is some(number) { return (try u32.of(number), [], :first) }
+  (word, rest) = (try name.strip_suffix(".end")).cut('.')
+  edition = try Edition.all.first_where(it => first_word(it) == word)
+  (number, listed) = (try rest).cut('.')
   seed = try u32.of(try number.to_int())
-  own = try OwnCards.of((try book_of(try listed)).cards)
+  book = if listed is some(fields) { try book_of(fields) } else { Book() }
+  own = try OwnCards.of(book.cards)
 
   // A book tidies what it's given, but nobody could have been dealt a phrase that needed it.
-  if write(seed, own) == name { (seed, own) } else { none }
+  if write(seed, own, edition) == name { (seed, own, edition) } else { none }
 }
 
 // Phrases that are sent have to keep the same rules as those that are typed, but may have been

@@ -5,14 +5,25 @@ import ./samples { random_book }
 test "a deal's name reads back, and no start of it names a deal" {
   var rng = random.new(each(0..100))
   (seed, own) = (u32(rng.below(100_000)), draw(random_book(edit rng), edit rng))
-  name = write(seed, own)
-  expect read(name) == (seed, own)
+  edition = each(Edition.all)
+  name = write(seed, own, edition)
+  expect read(name) == (seed, own, edition)
   for size in 0..name.size { expect read(name.first_bytes(size)) is none }
+}
+
+test "with only his phrases, a second edition's name isn't a number, and nor is any start of it" {
+  expect write(77, [], :first) == "77" and read("77") == (77, [], :first)
+  name = write(77, [], :second)
+  expect name == "v2.77.end" and read(name) == (77, [], :second)
+  for size in 0..name.size { expect read(name[..size]) is none }
+  expect read(
+    each("v2.end", "v2..end", "v2.77..end", "v2.-1.end", "v2.4294967296.end", "v3.77.end")
+  ) is none
 }
 
 test "a phrase isn't taken for the end of the name" {
   expect read("own.7.m-end.b-End-o'Kɔ.end")
-    == (7, [Card(:middle, "end"), Card(:beginning, "End o'Kɔ")])
+    == (7, [Card(:middle, "end"), Card(:beginning, "End o'Kɔ")], :first)
   expect read("own.7.m-end") is none
 }
 
@@ -25,14 +36,14 @@ test "a name can't have phrases that couldn't have been written and dealt" {
     "e-a-and-b.e-a-and-c.e-a-and-d.e-a-and-e.e-a-and-f",
     "b-ama", "m-Ran", "m-ran--off", "m-ran off", "m-ate-Ama’s",
   ] {
-    expect read("own.7.{listed}.end") is none
+    expect read("own.7.{listed}.end") is none and read("v2.7.{listed}.end") is none
   }
 
   expect read(each("own.7.end", "own..m-ran.end", "own.4294967296.m-ran.end")) is none
 }
 
 test "whatever is put into a name, it no longer names that deal" (junk: Text, place: u8) {
-  name = "own.7.b-Ama.e-ran-and-hid.end"
+  name = each("own.7.b-Ama.e-ran-and-hid.end", "v2.7.b-Ama.end", "v2.7.end")
   at = place % name.size
   expect (read("{name[..at]}{junk}{name[at..]}") == read(name)) == junk.is_empty()
 }

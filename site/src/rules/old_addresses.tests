@@ -63,9 +63,9 @@ test "deals with a player's phrases never change, or addresses that people have 
   set_time_limit(120s)
   var lines = List<Text>(), rng = random.new(0)
   for _ in 0..150 {
-    name = deal_name.write(u32(rng.below(100_000)), draw(random_book(edit rng), edit rng))
-    (seed, own) = deal_name.read(name) else panic("{name} no longer opens")
-    var history = History(seed, own: own)
+    name = deal_name.write(u32(rng.below(100_000)), draw(random_book(edit rng), edit rng), :first)
+    (seed, own, edition) = deal_name.read(name) else panic("{name} no longer opens")
+    var history = History(seed, own: own, edition: edition)
     lines.push("{name} opens {described(history.game)}")
     while rng.choice(history.game.moves()) is some(move) { history.play(move) }
     lines.push("{history.notation()} leads to {described(history.game)}")
@@ -85,8 +85,9 @@ const since_his: List<Text> = [
 test "deals with phrases that have since become his never change, or addresses that people have kept would open other games" {
   var lines = List<Text>()
   for number, cards in since_his {
-    (seed, own) = deal_name.read("own.{number}.{cards}.end") else panic("{cards} no longer opens")
-    lines.push(described(History(seed, own: own).game))
+    (seed, own, edition) =
+      deal_name.read("own.{number}.{cards}.end") else panic("{cards} no longer opens")
+    lines.push(described(History(seed, own: own, edition: edition).game))
   }
 
   expect fingerprint(lines) == "11068d91d84607c8"
