@@ -2,7 +2,7 @@
 import test_tabs { BrowserTab, css, open_tab, wait }
 import ./rules/card { Card, Part }
 import ./rules/deal_name
-import ./rules/phrases { Hero }
+import ./rules/phrases { latest_edition }
 import ./rules/samples { cards_of }
 import ./visits {
   book_in, follow_hints, open_address, game_in, open_game, said, take_turn, tallies, three_phrases,
@@ -19,7 +19,7 @@ fn with_three_phrases() -> BrowserTab {
 
 // The phrases in the two hands that aren't his, sorted.
 fn own_phrases(tab: BrowserTab) -> List<Text> {
-  his = Hero.all.flat_map(phrases.beginnings) + phrases.middles + phrases.endings
+  his = phrases.all_cards(latest_edition)
   shown = tab.texts(css(".hand .phrase"))
   expect Set.of(shown).size == 20
   shown.filter(phrase => not his.any(card => card.phrase() == phrase)).sorted()
@@ -46,7 +46,7 @@ test "a numbered deal has only his phrases, whatever is in the book" {
   expect own_phrases(tab).is_empty() and tab.address() == "/?deal=77&moves="
 }
 
-test "the switch starts on and is remembered, and with it off a deal is a numbered one" {
+test "the switch starts on and is remembered, and with it off a deal has only his phrases" {
   tab = with_three_phrases()
   tab.click("My phrases")
   expect tab.is_checked("Deal my phrases")
@@ -54,7 +54,7 @@ test "the switch starts on and is remembered, and with it off a deal is a number
   tab.visit("/")
   for _ in 0..2 {
     expect own_phrases(tab).is_empty()
-    expect tab.address().trim_prefix("/?deal=").trim_suffix("&moves=").to_int() is not none
+    expect tab.address().trim_prefix("/?deal=v2.").trim_suffix(".end&moves=").to_int() is not none
     tab.click("New deal")
   }
 

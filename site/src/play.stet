@@ -10,6 +10,7 @@ import ./rules/deal { draw }
 import ./rules/game { Game, Move }
 import ./rules/history { History }
 import ./rules/lookahead { to_the_end }
+import ./rules/phrases { latest_edition }
 import ./rules/story { Player }
 import ./rules/tactics { best_move }
 import ./storybook
@@ -78,7 +79,7 @@ task deal_afresh {
   seed = u32(Random.below(deal_count))
   var rng = random.stream(seed, 1)
   own = if preferences.deals_own { draw(phrase_book.book.cards, edit rng) } else { [] }
-  @history = History(seed, own: own)
+  @history = History(seed, own: own, edition: latest_edition)
   carry_on(@remark)
 }
 
