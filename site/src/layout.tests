@@ -184,10 +184,11 @@ test "on a phone held sideways, a card can be played after one scroll" {
   expect tab.bounding_box(css(".threads")).y == top
 }
 
-// These deals have the longest thread, and some of the wordiest hands that there are.
+// These deals have some of the wordiest hands that there are, and the first three the longest
+// thread.
 test "on any phone held sideways, your whole hand and the threads fit, and can be read" {
   set_time_limit(120s)
-  deal = each(45_858, 50_995, 87_350)
+  deal = each("45858", "50995", "87350", "v2.69574.end", "v2.74751.end", "v2.79380.end")
   tab = open_game()
   for (width, height) in [(640, 360), (667, 375), (740, 360), (844, 340), (844, 390), (932, 380)] {
     tab.resize(width, height)
