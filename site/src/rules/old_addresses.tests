@@ -93,6 +93,26 @@ test "deals with phrases that have since become his never change, or addresses t
   expect fingerprint(lines) == "11068d91d84607c8"
 }
 
+test "the second edition's phrases and deals never change, or addresses that people have kept would open other games" {
+  set_time_limit(120s)
+  var lines: List<Text> = [listed(phrases.additions(:second))], rng = random.new(0)
+
+  // Deal 78868 takes 67 shuffles, which is the most of any that the page draws from.
+  var names = List.filled_by(150, i => "v2.{671 * i}.end") + ["v2.78868.end", "v2.4294967295.end"]
+  for i in 0..20 { names.push("v2.{i}.{since_his[i % since_his.size]}.end") }
+  for _ in 0..80 {
+    seed = u32(rng.below(100_000))
+    names.push(deal_name.write(seed, draw(random_book(edit rng), edit rng), :second))
+  }
+
+  for name in names {
+    (seed, own, edition) = deal_name.read(name) else panic("{name} no longer opens")
+    lines.push("{name} opens {described(History(seed, own: own, edition: edition).game)}")
+  }
+
+  expect fingerprint(lines) == "797a2cef0ef4c9d0"
+}
+
 test "stacked deals never change, or addresses that people have kept would open other games" {
   var lines = List<Text>(), rng = random.new(0)
   for _ in 0..50 {
