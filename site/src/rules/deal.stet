@@ -146,23 +146,43 @@ fn some_of_his(
   claim result.size == count
   claim if part == :beginning { result.all(card => card.part == :beginning) }
 
-  added = of_part(phrases.additions(edition), part)
-  spare = added.filter(card => not has_wording(own, card))
+  spare = added(part, edition).filter(card => not has_wording(own, card))
   if part == :middle { return rng.sample(phrases.middles + spare, count) }
   if part == :ending { return rng.sample(phrases.endings + spare, count) }
-
-  heroes = Hero.all.filter(hero => about(hero, added).all(card => spare.has(card)))
   var beginnings = List<Card>()
-  for hero in rng.sample(heroes, count) {
+  for hero in rng.sample(spare_heroes(own, edition), count) {
     invariant every card in beginnings { card.part == :beginning }
 
-    beginnings.append(rng.sample(phrases.beginnings(hero) + about(hero, added), 1))
+    beginnings.append(rng.sample(beginnings_about(hero, edition), 1))
   }
 
   beginnings
 }
 
-fn about(hero: Hero, cards: [Card]) -> List<Card> { cards.filter(card => hero_of([card]) == hero) }
+fn added(part: Part, edition: Edition) -> List<Card> { of_part(phrases.additions(edition), part) }
+
+// The heroes that have none of his beginnings among your cards.
+fn spare_heroes(own: OwnCards, edition: Edition) -> List<Hero> {
+  claim result.size >= 4
+
+  taken =
+    added(:beginning, edition).filter(card => has_wording(own, card)).map(card => hero_of([card]))
+  prove taken.size <= 3
+  var heroes: List<Hero> = Hero.all
+  for i, named in taken {
+    invariant heroes.size >= 10 - i
+
+    if heroes.find_where(hero => named == hero) is some(place) { _ = heroes.remove(place) }
+  }
+
+  heroes
+}
+
+fn beginnings_about(hero: Hero, edition: Edition) -> List<Card> {
+  claim result.size >= 1 and result.all(card => card.part == :beginning)
+
+  phrases.beginnings(hero) + added(:beginning, edition).filter(card => hero_of([card]) == hero)
+}
 
 // Gives each player half of the cards, with the shortest first.
 fn share(cards: [Card], edit hands: Hands) {
