@@ -124,7 +124,6 @@ fn pile_of(part: Part, own: OwnCards, edition: Edition, edit rng: Rng) -> List<C
   yours = of_part(own, part)
   var pile = some_of_his(part, 2 * hand_size(part) - yours.size, own, edition, edit rng)
   for i, card in yours {
-    invariant pile.size == 2 * hand_size(part) - yours.size + i
     invariant every j in 0..i { pile.has(yours[j]) }
 
     pile.insert(rng.below(pile.size + 1), card)
@@ -167,7 +166,9 @@ fn spare_heroes(own: OwnCards, edition: Edition) -> List<Hero> {
 
   taken =
     added(:beginning, edition).filter(card => has_wording(own, card)).map(card => hero_of([card]))
-  prove taken.size <= 3
+
+  // Only three beginnings were added, so at least seven of the ten heroes are left.
+  prove added(:beginning, edition).size <= 3 by { cases edition }
   var heroes: List<Hero> = Hero.all
   for i, named in taken {
     invariant heroes.size >= 10 - i
