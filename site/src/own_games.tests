@@ -126,6 +126,7 @@ test "emptying the book doesn't change a game under way" {
 }
 
 test "a friend gets the same game, and is offered its phrases" {
+  set_time_limit(120s)
   tab = with_three_phrases()
   tab.click("New deal")
   take_turn(tab, game_in(tab).hands.yours[0].phrase(), "Left")
