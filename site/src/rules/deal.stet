@@ -168,7 +168,7 @@ fn spare_heroes(own: OwnCards, edition: Edition) -> List<Hero> {
     added(:beginning, edition).filter(card => has_wording(own, card)).map(card => hero_of([card]))
 
   // Only three beginnings were added, so at least seven of the ten heroes are left.
-  prove added(:beginning, edition).size <= 3 by { cases edition }
+  prove added(:beginning, :first).size == 0 and added(:beginning, :second).size == 3
   var heroes: List<Hero> = Hero.all
   for i, named in taken {
     invariant heroes.size >= 10 - i
