@@ -20,3 +20,22 @@ None of these breaks SPEC.md or README.md.
 4. **Should a typed phrase outlast closing the book?** Add is now the bright button, but type "My aunt Esi" and press Escape, or click beside the book, and it's gone without a word.
 5. **Should a second press of Add be ignored?** A double click adds the phrase, but leaves him saying "That's 0 words", which reads as a refusal.
 6. **Should a separate accent be joined to its letter?** Pasted as e and U+0308, "Zoë" gets "I can't count “Zoë”", and the player can't see what's wrong with it.
+
+## 2027-01-08, a second look, at abea81f
+
+**No bug found.** This looked where the review above didn't, in Chromium, with emulated phones. No code was changed.
+
+- **Mouse, touch and keys.** Drags in and out of turn, swipes, the number pad, a composed accent, and keys pressed behind four dialogs. A quick double click or tap on Hint, New deal or a button that closes a dialog never played a card.
+- **What he says and marks.** About 250 games of random cards and stray presses, with the page's timers sped up, on a laptop and a phone either way up. A separate check agreed with his sum, remark and word of a missed turn, and with every star and diamond, after each of about 2,800 cards. Nothing panicked.
+- **The slowest cases.** I timed the rules alone on 8,356 deals, 5,937 of them with ten phrases of a player's own, and on 48,663 hints. No deal had to be stacked. On the page, the slowest of those deals opened in 1.2 s, and the slowest hint took 0.7 s.
+- **The largest input.** An address of 6,540 characters, with ten cards of the longest words, was won and reloaded under `stet run`. A storybook of 3,000 tales opened in under 3 s, and took more.
+- **Letters.** Through the rules, every allowed letter, first or second in a phrase of each part, came back the same when judged again or written into a deal's name.
+- **The browser.** Back in the middle of a count, Back and Forward between games, site data cleared under an open page, and damaged preferences. A whole game at seven sizes from 321x256 to 2560x1440, and a look at dark mode and high contrast.
+
+### For the owner to decide
+
+The six questions above are still open. SPEC.md and README.md don't settle these either.
+
+7. **Should the game support high contrast?** It's the nearest thing to a bug that I saw. With forced colors on, light or dark, as in Windows' contrast themes, open `/?deal=v2.172.end&moves=0a5a0b1c` and press Hint. The threads, stars, diamonds and nearly all the knots are invisible, and he says "You can land from a , and I can from a ." The numbers and words still show.
+8. **Should a tale's button show on a phone held sideways?** At 667x375, 844x390 or 932x430, open `/?deal=v2.172.end&moves=0a5a0b1c3a` and let him land. The tale's only button is wholly out of sight, and a tap outside does nothing, so the game can seem stuck until you think to scroll the tale.
+9. **Should dropping something other than a card play one?** Pick up a card, select some of Anansi's words, and drag them onto a thread that would take the card. It's played, though Take back returns it.
