@@ -1,4 +1,4 @@
-import test_tabs { becomes_true, css, wait }
+import test_tabs { BoundingBox, BrowserTab, becomes_true, css, wait }
 import ./visits { open_game, put, scores, take_turn, tallies }
 
 with test_tabs
@@ -45,4 +45,79 @@ test "a key that was meant for your next card doesn't close his tale" {
   tab.press("tab")
   tab.press("enter")
   expect not tab.is_visible(css("#tale")) and tab.is_focused("panicked")
+}
+
+const phones = [(667, 375), (844, 390), (932, 430), (375, 667)]
+
+fn open_on(screen: (Int, Int), address: Str) -> BrowserTab {
+  tab = open_game()
+  tab.resize(screen.0, screen.1)
+  tab.visit(address)
+  tab
+}
+
+fn is_within(inner: BoundingBox, outer: BoundingBox) -> Bool {
+  outer.x <= inner.x <= outer.x + outer.width - inner.width
+    and outer.y <= inner.y <= outer.y + outer.height - inner.height
+}
+
+fn shows_button(tab: BrowserTab, screen: (Int, Int), label: Str) -> Bool {
+  window = BoundingBox { x: 0.0, y: 0.0, width: F64(screen.0), height: F64(screen.1) }
+  page = tab.bounding_box(css("dialog"))
+  is_within(tab.bounding_box(label), page) and is_within(page, window)
+}
+
+// For each piece of the tale's writing, whether it's wholly in sight and clear of the button.
+fn legible(tab: BrowserTab, selector: Str) -> List<Bool> {
+  frames = tab.bounding_boxes(css("dialog, dialog article"))
+  button = tab.bounding_box(css("dialog button"))
+  tab.bounding_boxes(css(selector))
+    .map(box => frames.all(frame => is_within(box, frame)) and not box.overlaps(button))
+}
+
+// Scrolls the tale to its end, a little at a time.
+fn can_be_read_through(tab: BrowserTab) -> Bool {
+  writing = "#tale span, .sum"
+  var seen = legible(tab, writing)
+  while seen.has(false) {
+    top = tab.bounding_box(css("#tale")).y
+    tab.scroll_by(css("dialog"), 0.0, 60.0)
+    if tab.bounding_box(css("#tale")).y == top { return false }
+    for i, shows in legible(tab, writing) { seen[i] = seen[i] or shows }
+  }
+
+  true
+}
+
+test "on a phone, either way up, a tale and its button show at once, and only the button closes it" {
+  set_time_limit(120s)
+  screen = each(phones)
+  tab = open_on(screen, "/?deal=v2.172.end&moves=0a5a0b1c3a")
+  wait(30s)
+  expect shows_button(tab, screen, "Well told, Anansi")
+  expect legible(tab, "#tale span") == List.filled(18, true)
+  expect tab.texts(css("#tale")) == [
+    "A spotless leopard lost a race against a rock, mistook a hippo for a sofa, apologized and exploded.",
+  ]
+
+  // The dialog's backdrop covers the window, and counts as the dialog.
+  page = tab.bounding_box(css("dialog"))
+  tab.finger_down(css("dialog"), 4.0 - page.x, 4.0 - page.y)
+  tab.finger_up()
+  expect tab.is_visible(css("#tale"))
+  tab.tap("Well told, Anansi")
+  expect not tab.is_visible(css("#tale"))
+}
+
+test "a long tale opens with its button and its first word in sight, and can be read through" {
+  set_time_limit(120s)
+  screen = each(phones)
+  tab = open_on(
+    screen,
+    "/?deal=v2.13.b-Grandmother%27s-extraordinary-hippopotamus.m-misunderstood-everybody%27s-embarrassingly-complicated-instructions.e-apologized-wholeheartedly-and-disappeared-mysteriously.end&moves=1a2a2a4a",
+  )
+  take_turn(tab, "apologized wholeheartedly and disappeared mysteriously", "Left")
+  expect shows_button(tab, screen, "Keep it")
+  expect tab.texts(css("#tale span"))[0] == "Grandmother's" and legible(tab, "#tale span")[0]
+  expect can_be_read_through(tab)
 }
