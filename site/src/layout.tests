@@ -2,7 +2,7 @@ import test_tabs { BrowserTab, css, wait }
 import ./rules/card { Card }
 import ./rules/deal_name
 import ./rules/history { History }
-import ./visits { open_address, open_game, put, said, told }
+import ./visits { open_address, open_game, put, said, screens, told }
 
 with test_tabs
 
@@ -102,11 +102,6 @@ fn long_winded_game(deal: u32) -> Text {
 
   "/?deal={deal}&moves={history.notation()}"
 }
-
-const screens = [
-  (320, 568), (360, 780), (561, 1200), (768, 1024), (861, 600), (861, 1100), (1024, 768),
-  (1280, 800), (1920, 1080), (568, 320), (667, 375), (844, 390), (932, 430),
-]
 
 // Deal 80 has the two widest words that there are.
 test "every word stays beside its own thread, at any size" {

@@ -1,5 +1,10 @@
+import random
 import test_tabs { BoundingBox, BrowserTab, becomes_true, css, wait }
-import ./visits { open_game, put, scores, take_turn, tallies }
+import ./rules/card { Card, Part }
+import ./rules/deal { OwnCards }
+import ./rules/deal_name
+import ./rules/history { History }
+import ./visits { open_address, open_game, put, scores, screens, take_turn, tallies, turn_for }
 
 with test_tabs
 
@@ -81,7 +86,7 @@ fn can_be_read_through(tab: BrowserTab) -> Bool {
   var seen = legible(tab, writing)
   while seen.has(false) {
     top = tab.bounding_box(css("#tale")).y
-    tab.scroll_by(css("dialog"), 0.0, 60.0)
+    tab.scroll_by(css("dialog article"), 0.0, 60.0)
     if tab.bounding_box(css("#tale")).y == top { return false }
     for i, shows in legible(tab, writing) { seen[i] = seen[i] or shows }
   }
@@ -120,4 +125,58 @@ test "a long tale opens with its button and its first word in sight, and can be 
   expect shows_button(tab, screen, "Keep it")
   expect tab.texts(css("#tale span"))[0] == "Grandmother's" and legible(tab, "#tale span")[0]
   expect can_be_read_through(tab)
+}
+
+// Ten cards for one deal, in which every word but "and" has this many of the widest letters.
+fn cards_with(letters: Size) -> List<Card> {
+  var cards = List<Card>()
+  for i, size in [2, 6, 1, 3, 5, 8, 3, 4, 6, 8] {
+    part: Part = if i < 2 { :beginning } else if i < 6 { :middle } else { :ending }
+    var words = List.filled(size, "W".repeat(letters))
+    words[0] = (if part == :beginning { "W" } else { "w" }) + "W".repeat(letters - 1)
+    if part == :ending { words[1] = "and" }
+    cards.push(Card(part, words.join(" ")))
+  }
+
+  cards
+}
+
+// Of the tales that you land in many games of random cards, this finds the longest. It gives the
+// address of the game just before, and the card and thread to press.
+fn before_longest_tale(own: OwnCards) -> (Text, Text, Text) {
+  var rng = random.new(1), longest = 0
+  var found: (Text, Text, Text) = ("", "", "")
+  dealt = History(3, own: own, edition: :second)
+  name = deal_name.write(dealt.seed, own, dealt.edition).percent_encode()
+  for _ in 0..100 {
+    var history = copy dealt
+    while rng.choice(history.game.moves()) is some(move) {
+      story = history.game.after(move).stories[move.story]
+      if story.keeper == :you and story.tale().size > longest {
+        (phrase, side) = turn_for(history.game, move)
+        longest = story.tale().size
+        found = ("/?deal={name}&moves={history.notation()}", phrase, side)
+      }
+
+      history.play(move)
+    }
+  }
+
+  found
+}
+
+test "any tale on any screen opens with its button and first word in sight, and can be read through" {
+  set_time_limit(240s)
+  (address, phrase, side) = before_longest_tale(each([], cards_with(7), cards_with(14)))
+  tab = open_address(address)
+
+  // On the last, the picture and the title leave no room for the tale.
+  for screen in screens[..] + [(321, 256)] {
+    tab.resize(screen.0, screen.1)
+    take_turn(tab, phrase, side)
+    expect shows_button(tab, screen, "Keep it") and legible(tab, "#tale span")[0]
+    expect can_be_read_through(tab) and shows_button(tab, screen, "Keep it")
+    tab.click("Keep it")
+    tab.click("Take back")
+  }
 }

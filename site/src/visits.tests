@@ -5,6 +5,11 @@ import ./rules/deal_name
 import ./rules/game { Game, Move }
 import ./rules/history { History }
 
+pub const screens = [
+  (320, 568), (360, 780), (561, 1200), (768, 1024), (861, 600), (861, 1100), (1024, 768),
+  (1280, 800), (1920, 1080), (568, 320), (667, 375), (844, 390), (932, 430),
+]
+
 // Sound would move a test to a real browser, where it takes ten times as long.
 pub fn open_game(deal: Int = 2) -> BrowserTab {
   tab = open_tab("/?deal={deal}")
