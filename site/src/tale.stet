@@ -9,24 +9,32 @@ pub view Tale(story: Story, on.close) {
 
   // A click or a key that was meant for your next card mustn't close the tale before it has been
   // read. So a click outside does nothing, and the focus starts on the tale and not on the button.
-  <AlertDialog class="page" aria-label={@title} aria-describedby="tale" on.close={on.close()}>
+  // It's on the first word, since a browser may scroll to the middle of whatever has the focus.
+  <AlertDialog
+    class="page telling"
+    aria-label={@title}
+    aria-describedby="tale"
+    on.close={on.close()}
+  >
     <article class={if @is_yours { "you" } else { "anansi" }}>
       <div class="sunburst"><Basket class="portrait" rider={rider_of(story.cards)}/></div>
       <h2>{@title}</h2>
       <p class="formula">
         "We do not really mean, we do not really mean, that what we say is true."
       </p>
-      <p id="tale" tabindex="-1" autofocus>
-        for i, word in story.words() key i { <span style.--order={i}>"{word} "</span> }
+      <p id="tale">
+        for i, word in story.words() key i {
+          <span style.--order={i} tabindex="-1" autofocus={i == 0}>"{word} "</span>
+        }
       </p>
       <p class="formula">
         "If it be sweet, or if it be not sweet, take some away and let some come back."
       </p>
       <p class="sum">{sum(story)}</p>
-      <button class="primary" on.click={on.close()}>
-        if @is_yours { "Keep it" } else { "Well told, Anansi" }
-      </button>
     </article>
+    <button class="primary" on.click={on.close()}>
+      if @is_yours { "Keep it" } else { "Well told, Anansi" }
+    </button>
   </AlertDialog>
 }
 
