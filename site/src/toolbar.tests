@@ -142,6 +142,17 @@ test "a hint says when Aso's card gives up a win that was still possible" {
     == "My wife Aso would put “tickled the thunder” on the right thread. That's safest, but it gives up the win."
 }
 
+test "Aso keeps a win possible when that's just as safe, and only then" {
+  set_time_limit(120s)
+  hope = "But you'll only win if I slip."
+  expect hint_at("/?deal=v2.205.end&moves=1a1b2a8a0c1c")
+    == "My wife Aso would put “hiccuped” on the right thread. {hope}"
+  expect hint_at("/?deal=v2.256.end&moves=0c5c1c6c0a0b")
+    == "My wife Aso would put “gave a very long speech about soup” on the center thread. {hope}"
+  expect hint_at("/?deal=v2.204.end&moves=0a5a0b7a0b1c1b2c")
+    == "My wife Aso would put “misplaced the sea” on the right thread. That's safest, but it gives up the win."
+}
+
 test "the rules open over the game, and keys pressed there don't play a card" {
   tab = open_game()
   tab.click("Auntie Python")
