@@ -6,10 +6,10 @@ import ./phrase_book
 import ./preferences
 import ./remarks { Remark }
 import ./rules/card { Card }
+import ./rules/chances { asos_move }
 import ./rules/deal { draw }
 import ./rules/game { Game, Move }
 import ./rules/history { History }
-import ./rules/lookahead { to_the_end }
 import ./rules/phrases { latest_edition }
 import ./rules/story { Player }
 import ./rules/tactics { best_move }
@@ -117,7 +117,7 @@ pub fn return_to_slip() {
 // In the tales, it's Anansi's wife Aso who tells him how to win the stories from the sky god.
 pub fn ask_aso() {
   if @phase != :choosing { return }
-  move = best_move(@game, to_the_end) else return
+  move = asos_move(@game)
   @held = move.card
   announce(remarks.advice(@game, move))
 }

@@ -1,6 +1,8 @@
 import random
+import ./rules/chances { asos_move }
 import ./rules/game { Hands }
 import ./rules/samples { beginning, ending, middle, small_hand }
+import ./rules/tactics { best_move }
 
 const first = Move { card: 0, story: 0 }
 
@@ -140,4 +142,33 @@ test "at every turn, the hint gives the chances that trying every move finds" {
   }
 
   expect heard.size == 5
+}
+
+// How safe a move is, and then whether you can still win after it.
+fn prospect(game: Game, move: Move) -> (Int, Bool) {
+  (sure, helped) = final_leads(game.after(move))
+  (sure, helped > 0)
+}
+
+test "at every turn, Aso's card is safest, and only gives up the win if all the safest do" {
+  set_time_limit(120s)
+  var wins_saved = 0
+  for seed in 0..300 {
+    var rng = random.new(seed)
+    var game = Game([7, 8, 9], Hands { yours: small_hand(edit rng), his: small_hand(edit rng) })
+    while rng.choice(game.moves()) is some(move) {
+      if game.turn == :you {
+        (hinted, usual) = (asos_move(game), best_move(game, 20) else panic("it's your turn"))
+        expect game.moves().map(other => prospect(game, other)).max() == prospect(game, hinted)
+        if hinted != usual {
+          expect prospect(game, hinted) > prospect(game, usual)
+          wins_saved += 1
+        }
+      }
+
+      game.play(move)
+    }
+  }
+
+  expect wins_saved > 0
 }

@@ -1,9 +1,10 @@
-// What you can still hope for in a game.
+// What you can still hope for in a game, and the move that Aso hints at.
 import ./best_play { a_best_move, cards_held, is_sure_win, nobody_has_to_slip, true_lead }
 import ./card { Card }
 import ./game { Game, Hands, Move }
 import ./lookahead { lead, to_the_end }
 import ./story { Player }
+import ./tactics { best_move }
 
 part proofs/chances
 
@@ -32,6 +33,33 @@ pub fn gives_up_win(game: Game, move: Move) -> Bool {
 
   var dead_ends = Set<Standing>()
   not finds_win(game.after(move), edit dead_ends) and finds_win(game, edit dead_ends)
+}
+
+// One of your safest moves, and if there's a choice, one after which you can still win.
+pub fn asos_move(game: Game) -> Move {
+  require fits_in_memory(game) and game.turn == :you
+  claim is_safest(game, result)
+  claim every move: Move {
+    if is_safest(game, move) and is_winnable(game.after(move)) { is_winnable(game.after(result)) }
+  }
+
+  // She only chooses otherwise than legendary Anansi would in order to save a win.
+  claim if best_move(game, to_the_end) is some(usual) and result != usual {
+    is_winnable(game.after(result)) and not is_winnable(game.after(usual))
+  }
+
+  // Following her never loses you a sure win.
+  claim if is_sure_win(game) { is_sure_win(game.after(result)) }
+
+  best_move(game, to_the_end) else panic("whoever has the turn has a move")
+}
+
+// Whether a move leaves you as many stories ahead as any could, against his best replies.
+spec fn is_safest(game: Game, move: Move) -> Bool {
+  game.allows(move)
+    and game.after(move) returns _
+    and true_lead(game.after(move), :you, cards_held(game) - 1)
+      == true_lead(game, :you, cards_held(game))
 }
 
 // The proof has to know that no story can outgrow its list of cards.
