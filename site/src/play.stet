@@ -6,7 +6,7 @@ import ./phrase_book
 import ./preferences
 import ./remarks { Remark }
 import ./rules/card { Card }
-import ./rules/chances { asos_move }
+import ./rules/chances { asos_hint }
 import ./rules/deal { draw }
 import ./rules/game { Game, Move }
 import ./rules/history { History }
@@ -117,9 +117,9 @@ pub fn return_to_slip() {
 // In the tales, it's Anansi's wife Aso who tells him how to win the stories from the sky god.
 pub fn ask_aso() {
   if @phase != :choosing { return }
-  move = asos_move(@game)
-  @held = move.card
-  announce(remarks.advice(@game, move))
+  hint = asos_hint(@game)
+  @held = hint.move.card
+  announce(remarks.advice(@game, hint))
 }
 
 pub fn pick_up(place: Size) {

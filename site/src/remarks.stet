@@ -2,7 +2,7 @@
 import ./art/spider { Face }
 import ./rules/book { Refusal, book_limit }
 import ./rules/card { Card, longest_word }
-import ./rules/chances { gives_up_win, your_chances }
+import ./rules/chances { Hint, gives_up_win }
 import ./rules/game { Game, Move }
 import ./rules/phrases { Hero, hero_of }
 import ./rules/story { Misfit, Player, Story }
@@ -122,9 +122,10 @@ pub fn card_on_thread(card: Card, story: Size) -> Text {
   "“{card.phrase()}” on the {side} thread"
 }
 
-pub fn advice(game: Game, move: Move) -> Remark {
+pub fn advice(game: Game, hint: Hint) -> Remark {
+  move = hint.move
   tip = "My wife Aso would put {card_on_thread(game.hands.yours[move.card], move.story)}."
-  match your_chances(game) {
+  match hint.chances {
     :sure_win => Remark(:startled, "{tip} Whose side is she on?")
     :possible_win if gives_up_win(game, move) =>
       Remark(:thinking, "{tip} That's safest, but it gives up the win.")

@@ -1,5 +1,5 @@
 import random
-import ./rules/chances { asos_move }
+import ./rules/chances { asos_hint }
 import ./rules/game { Hands }
 import ./rules/samples { beginning, ending, middle, small_hand }
 import ./rules/tactics { best_move }
@@ -133,7 +133,8 @@ test "at every turn, the hint gives the chances that trying every move finds" {
     while rng.choice(game.moves()) is some(move) {
       if game.turn == :you {
         truth = true_chances(game, move)
-        expect advice(game, move).text.cut_text(" thread. ").1 == truth
+        hint = Hint { ..asos_hint(game), move }
+        expect advice(game, hint).text.cut_text(" thread. ").1 == truth
         heard.add(truth)
       }
 
@@ -158,7 +159,7 @@ test "at every turn, Aso's card is safest, and only gives up the win if all the 
     var game = Game([7, 8, 9], Hands { yours: small_hand(edit rng), his: small_hand(edit rng) })
     while rng.choice(game.moves()) is some(move) {
       if game.turn == :you {
-        (hinted, usual) = (asos_move(game), best_move(game, 20) else panic("it's your turn"))
+        (hinted, usual) = (asos_hint(game).move, best_move(game, 20) else panic("it's your turn"))
         expect game.moves().map(other => prospect(game, other)).max() == prospect(game, hinted)
         if hinted != usual {
           expect prospect(game, hinted) > prospect(game, usual)

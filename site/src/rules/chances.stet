@@ -4,7 +4,7 @@ import ./card { Card }
 import ./game { Game, Hands, Move }
 import ./lookahead { lead, to_the_end }
 import ./story { Player }
-import ./tactics { best_move }
+import ./tactics { best_move, merit }
 
 part proofs/chances
 
@@ -35,23 +35,64 @@ pub fn gives_up_win(game: Game, move: Move) -> Bool {
   not finds_win(game.after(move), edit dead_ends) and finds_win(game, edit dead_ends)
 }
 
+// The chances come with the move, since finding that no win is left is too slow to do twice.
+pub data Hint { move: Move, chances: Chances }
+
 // One of your safest moves, and if there's a choice, one after which you can still win.
-pub fn asos_move(game: Game) -> Move {
+pub fn asos_hint(game: Game) -> Hint {
   require fits_in_memory(game) and game.turn == :you
-  claim is_safest(game, result)
+  claim result.chances == your_chances(game)
+  claim is_safest(game, result.move)
   claim every move: Move {
-    if is_safest(game, move) and is_winnable(game.after(move)) { is_winnable(game.after(result)) }
+    if is_safest(game, move) and is_winnable(game.after(move)) {
+      is_winnable(game.after(result.move))
+    }
   }
 
   // She only chooses otherwise than legendary Anansi would in order to save a win.
-  claim if best_move(game, to_the_end) is some(usual) and result != usual {
-    is_winnable(game.after(result)) and not is_winnable(game.after(usual))
+  claim if best_move(game, to_the_end) is some(usual) and result.move != usual {
+    is_winnable(game.after(result.move)) and not is_winnable(game.after(usual))
   }
 
   // Following her never loses you a sure win.
-  claim if is_sure_win(game) { is_sure_win(game.after(result)) }
+  claim if is_sure_win(game) { is_sure_win(game.after(result.move)) }
 
-  best_move(game, to_the_end) else panic("whoever has the turn has a move")
+  chances = your_chances(game)
+  usual = best_move(game, to_the_end) else panic("whoever has the turn has a move")
+  prove is_safest(game, usual)
+  if chances != :possible_win or not gives_up_win(game, usual) {
+    proof a_sure_win_is_winnable(game.after(usual))
+    return Hint { move: usual, chances }
+  }
+
+  move = safest_hopes(game).max_by(it => merit(game, :you, it, to_the_end)) else usual
+  Hint { move, chances }
+}
+
+// The safest moves after which you can still win.
+fn safest_hopes(game: Game) -> List<Move> {
+  require fits_in_memory(game) and game.turn == :you
+  claim every move: Move {
+    result.has(move) == (is_safest(game, move) and is_winnable(game.after(move)))
+  }
+
+  safety = lead(game, :you, to_the_end)
+  var hopes = List<Move>(), dead_ends = Set<Standing>()
+  moves = game.moves()
+  for i, move in moves {
+    invariant are_dead(dead_ends)
+    invariant every tried: Move {
+      hopes.has(tried)
+        == (moves[..i].has(tried) and is_safest(game, tried) and is_winnable(game.after(tried)))
+    }
+
+    next = game.after(move)
+    if lead(next, :you, to_the_end - 1) == safety and finds_win(next, edit dead_ends) {
+      hopes.push(move)
+    }
+  }
+
+  hopes
 }
 
 // Whether a move leaves you as many stories ahead as any could, against his best replies.

@@ -38,7 +38,7 @@ pub fn best_move(game: Game, foresight: Int) -> Move? {
   best
 }
 
-fn merit(game: Game, player: Player, move: Move, foresight: Int) -> (Int, Int, Int) {
+pub fn merit(game: Game, player: Player, move: Move, foresight: Int) -> (Int, Int, Int) {
   next = game.after(move)
   wasted = next.stories.count(story => is_stranded(next, story))
   (lead(next, player, foresight - 1), -wasted, game.hands.of(player)[move.card].drop())
