@@ -79,9 +79,11 @@ function setColors(forced, scheme) {
   })
 }
 
-// A picture of the window, with this rule added to the page's styles.
+// A picture of the window, with this rule added to the page's styles. It leaves out the baskets, which
+// cover some knots, and aren't drawn the same way twice.
 async function picture(rule) {
-  await inPage(rule => { document.head.appendChild(document.createElement("style")).textContent = rule }, rule)
+  const styles = `.basket { visibility: hidden } ${rule}`
+  await inPage(styles => { document.head.appendChild(document.createElement("style")).textContent = styles }, styles)
   const { data } = await send("Page.captureScreenshot", { optimizeForSpeed: true })
   await inPage(() => document.head.lastChild.remove())
   return data
@@ -121,7 +123,7 @@ async function countInk(kind, selector, pictures, contrast) {
     const place = element.closest(".tally, .thread, .hand, .host, dialog")
     const knot = element.closest(".knot"), knots = [...knot?.parentNode.children ?? []].reverse()
     const shape = kind != "flag" ? kind : element.closest(".you, .anansi")?.matches(".you") ? "star" : "diamond"
-    return { name: `${place.id || place.ariaLabel} ${shape}`, height: knots.indexOf(knot), ink }
+    return { name: `${place.id || place.ariaLabel} ${shape}`, height: knots.indexOf(knot), isInDialog: place.matches("dialog"), ink }
   })
 }
 
@@ -145,10 +147,10 @@ async function checkWhatYouCountBy(scheme) {
   const heights = name => seen.filter(mark => mark.name == name).map(mark => mark.height)
   const count = name => heights(name).length
 
-  for (const [place, reached, ring] of [[0, 9, 3], [1, 12, 6], [2, 12, 6]]) {
+  for (const [place, knots, ring] of [[0, 18, 3], [1, 16, 6], [2, 15, 6]]) {
     const thread = `thread-${place}`
     assert.equal(count(`${thread} thread`), 1, `${thread} shows in ${scheme}`)
-    assert.deepEqual(heights(`${thread} knot`).filter(it => it < reached).reverse(), [...Array(reached).keys()])
+    assert.equal(count(`${thread} knot`), knots)
     assert.deepEqual(heights(`${thread} star`), [8, 7, 5, 4])
     assert.deepEqual(heights(`${thread} diamond`), [8, 5, 3])
     assert.deepEqual(heights(`${thread} ring`), [ring])
@@ -160,12 +162,36 @@ async function checkWhatYouCountBy(scheme) {
   )
 }
 
+// Wherever a mark is drawn, and whatever is behind it, it shows about as much as in full color.
+async function checkEveryMark(address, presses, width, height) {
+  await setColors("none", "light")
+  await open(address, width, height)
+  for (const label of presses) await press(label)
+
+  // What's behind a dialog is dimmed on purpose.
+  const hasDialog = await inPage(() => document.querySelector("dialog") != null)
+  const usual = await marks(1.1)
+  assert(usual.some(mark => mark.ink >= speck && mark.isInDialog == hasDialog))
+  for (const scheme of ["light", "dark"]) {
+    await setColors("active", scheme)
+    const faint = (await marks(clearContrast))
+      .filter((mark, i) => mark.isInDialog == hasDialog && usual[i].ink >= speck && mark.ink < usual[i].ink / 2)
+    assert.deepEqual(faint, [], `${faint.length} marks are faint in ${scheme}, after ${presses} at ${width}x${height}`)
+  }
+}
+
 try {
   const { targetId } = await send("Target.createTarget", { url: "about:blank" })
   sessionId = (await send("Target.attachToTarget", { targetId, flatten: true })).sessionId
   await send("Page.enable")
   await checkWhatYouCountBy("light")
   await checkWhatYouCountBy("dark")
+
+  // These have a ring up in the sky, a held ending with its ring on the ground, and the rules.
+  await checkEveryMark("/?deal=2", ["Auntie Python"], 1024, 600)
+  await checkEveryMark("/?deal=2", ["Auntie Python"], 375, 667)
+  await checkEveryMark("/?deal=v2.21633.end&moves=0a4a1a0b", ["laughed and ran away"], 375, 667)
+  await checkEveryMark("/?deal=2", ["Rules"], 375, 667)
 } finally {
   sessionId = undefined
   await send("Browser.close").catch(() => chromium.kill())
