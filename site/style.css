@@ -66,6 +66,11 @@ button.primary { min-height: 40px; padding-inline: 1.3rem; font-size: 1rem }
   clip-path: var(--flag);
 }
 
+/* Forced colors blank any background that isn't a system color. The look leaves a held card as it is. */
+@media (forced-colors: active) {
+  .flag:is(.you, .anansi), .hand .flag:not([aria-pressed="true"] *) { background: CanvasText }
+}
+
 /* A dialog is a page of a storybook, with a strip of kente along its top. */
 dialog.page {
   width: min(42rem, 100vw - 1.5rem);

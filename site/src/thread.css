@@ -134,3 +134,9 @@
   .words { --letter-width: .55; font-family: var(--font-sans) }
   .tally { left: 50%; padding-inline: .4em }
 }
+
+/* The sky and the grass keep their crayon colors, so edges of the page's color set these off. */
+@media (forced-colors: active) {
+  .cord::before, .knot::before { forced-color-adjust: none; background: CanvasText; box-shadow: -2px 0 Canvas, 2px 0 Canvas }
+  .destination:not(.passed)::before { box-shadow: 0 0 0 .18em Canvas, 0 0 0 .33em CanvasText, 0 0 0 .45em Canvas }
+}
