@@ -110,6 +110,29 @@ test "a double click removes just one phrase" {
   expect tab.is_visible("In your book: 2 of 60")
 }
 
+const opening_words = "I'll count your words, but I can't judge your grammar. That's up to you."
+const added = "It's in your book. I wish I had thought of it."
+const no_words = "That's 0 words. A card has one to eight words, as I have eight legs."
+
+test "a double click on Add isn't refused, and after Remove he returns to his opening words" {
+  set_time_limit(120s)
+  tab = open_game()
+  tab.click("My phrases")
+  tab.click("Add")
+  expect verdict(tab) == no_words
+  tab.type("Your phrase", "My aunt Esi")
+  tab.double_click("Add")
+  expect tab.texts(css(".wording")) == ["My aunt Esi"] and verdict(tab) == added
+  expect tab.is_focused("Your phrase")
+  shown = tab.screen()
+  tab.press("enter")
+  expect tab.screen() == shown
+
+  add_phrase(tab, "beginning", "My aunt Ama")
+  tab.double_click("Remove My aunt Ama")
+  expect tab.texts(css(".wording")) == ["My aunt Esi"] and verdict(tab) == opening_words
+}
+
 test "Add is the bright button and Close is plain, though the storybook's Close is bright" {
   (width, height) = each((1280, 800), (375, 667))
   tab = open_game()
