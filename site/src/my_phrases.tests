@@ -1,5 +1,6 @@
+import random
 import test_tabs { BrowserTab, css, wait }
-import ./visits { add_phrase, book_in, open_game, three_phrases, write_book }
+import ./visits { add_phrase, book_in, open_address, open_game, three_phrases, write_book }
 
 with test_tabs
 
@@ -131,6 +132,69 @@ test "a double click on Add isn't refused, and after Remove he returns to his op
   add_phrase(tab, "beginning", "My aunt Ama")
   tab.double_click("Remove My aunt Ama")
   expect tab.texts(css(".wording")) == ["My aunt Esi"] and verdict(tab) == opening_words
+}
+
+type Step = write(Text) | click_add | double_click_add | enter | keep | remove
+
+// What the phrase book should show, by the rules in README.md.
+data Model { phrases: List<Text> = [], typed: Text = "", said: Text = opening_words }
+
+fn Model.add(edit self) {
+  if @typed.is_blank() {
+    if @said != added or @typed != "" { @said = no_words }
+  } else if @phrases.has(@typed) {
+    @said = "That one is already in your book."
+  } else {
+    self = Model { phrases: @phrases + [@typed], said: added }
+  }
+}
+
+const steps: List<Step> = [
+  :write("Esi"), :write("Ama"), :write("Yaw"), :write(" "), :write(""), :click_add,
+  :double_click_add, :enter, :keep, :remove,
+]
+
+test "whatever you do in the phrase book, he tells you what really happened" {
+  set_time_limit(120s)
+  var rng = random.new(each(0..3)), model = Model {}
+  tab = open_address("/?deal=v2.5.b-Yaw.end")
+  tab.click("My phrases")
+  for _ in 0..60 {
+    match steps[rng.below(steps.size)] {
+      :write(phrase) => {
+        if phrase == model.typed { continue }
+        tab.type("Your phrase", phrase)
+        model = Model { ..model, typed: phrase, said: opening_words }
+      }
+      :click_add => {
+        tab.click("Add")
+        model.add()
+      }
+      :double_click_add => {
+        tab.double_click("Add")
+        model.add()
+      }
+      :enter => {
+        tab.press_in("Your phrase", "enter")
+        model.add()
+      }
+      :keep => {
+        if model.phrases.has("Yaw") { continue }
+        tab.click("Keep Yaw")
+        model = Model { ..model, phrases: model.phrases + ["Yaw"], said: added }
+      }
+      :remove => {
+        phrase = model.phrases.pop() else continue
+        tab.click("Remove {phrase}")
+        model.said = opening_words
+      }
+    }
+
+    // A quick press on whatever has taken a button's place would be dropped.
+    wait(1s)
+    expect verdict(tab) == model.said and tab.value("Your phrase") == model.typed
+    expect tab.texts(css(".written .wording")) == model.phrases.reversed()
+  }
 }
 
 test "Add is the bright button and Close is plain, though the storybook's Close is bright" {
