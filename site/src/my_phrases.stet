@@ -35,7 +35,15 @@ pub view MyPhrases(on.close) {
 
   fn add_typed() {
     Window.focus("typed")
+
+    // The second half of a double click finds the field that the first half emptied.
+    if @typed.is_empty() and @remark == remarks.phrase_added { return }
     if add(@part, @typed) { @typed = "" }
+  }
+
+  fn remove(card: Card) {
+    phrase_book.remove(card)
+    @remark = remarks.invitation
   }
 
   <Dialog class="page book" aria-label="Your phrase book" on.close={on.close()}>
@@ -97,7 +105,7 @@ pub view MyPhrases(on.close) {
         "Deal my phrases"
       </label>
       if @cards.is_empty() { <p>"You haven't written any yet."</p> }
-      <Phrases cards={@cards.reversed()} verb="Remove" on.choose={phrase_book.remove(value)}/>
+      <Phrases cards={@cards.reversed()} verb="Remove" on.choose={remove(value)}/>
     </section>
   </Dialog>
 }
