@@ -87,3 +87,25 @@ test "a phrase that you wrote before it was his stays in your book and your deal
   expect tab.is_visible("A fine phrase, but it's already one of mine.")
   expect tab.is_visible("In your book: 0 of 60")
 }
+
+test "a game's phrase that is now his isn't offered, though a full book still gets offers" {
+  set_time_limit(120s)
+  tab = open_address("/?deal=own.77.m-danced.end")
+  tab.click("My phrases")
+  expect tab.is_visible("In your book: 0 of 60") and not tab.is_visible("From this game")
+
+  tab.visit("/?deal=own.5.m-danced.b-My-cousin.end")
+  expect tab.texts(css(".hand .phrase")).has("danced")
+  tab.click("My phrases")
+  expect tab.is_visible("From this game") and tab.texts(css(".offers .wording")) == ["My cousin"]
+
+  for card in cards_of(:middle, 60, 2) {
+    record = Written { added: Clock.now(), part: card.part, phrase: card.phrase() }
+    tab.store_file("phrases/{wording(card)}", json.encode(record).bytes)
+  }
+
+  expect tab.is_visible("In your book: 60 of 60")
+  expect tab.texts(css(".offers .wording")) == ["My cousin"]
+  tab.click("Keep My cousin")
+  expect tab.is_visible("Your book holds 60 phrases at most. Remove one to make room.")
+}
