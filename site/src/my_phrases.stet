@@ -20,7 +20,7 @@ pub view MyPhrases(on.close) {
   var typed = ""
   var remark: Remark = remarks.invitation
   live cards = phrase_book.book.cards
-  live offers = play.history.own.filter(card => not phrase_book.book.has(card))
+  live offers = phrase_book.book.offers(play.history.own)
 
   fn add(chosen: Part, phrase: Str) -> Bool {
     phrase_book.add(chosen, phrase) catch refusal {

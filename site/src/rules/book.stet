@@ -93,6 +93,24 @@ pub fn Book.add(edit self, part: Part, typed: Str, edition: Edition = latest_edi
   @cards.push(@judge(part, typed, edition: edition))
 }
 
+// Which of a game's cards you're invited to keep. A full book gets offers too, since you can make
+// room.
+pub fn Book.offers(self, dealt: [Card]) -> List<Card> {
+  // Keep is never refused, except for lack of room.
+  claim every card in result {
+    dealt.has(card) and (@cards.size == 60 or @judge(card.part, card.phrase()) returns _)
+  }
+
+  // A card that was written by the rules is offered just when it's neither his nor yours.
+  claim every card in dealt {
+    if tidy(card.part, card.phrase()) == card.phrase() {
+      result.has(card) == not (is_his(card, latest_edition) or @has(card))
+    }
+  }
+
+  dealt.filter(card => not @has(card))
+}
+
 // A card's tale, with one of his phrases for each other part.
 pub fn sample_tale(card: Card) -> Text {
   [Card(:beginning, "A tortoise"), Card(:middle, "sneezed"), Card(:ending, "bowed and vanished")]

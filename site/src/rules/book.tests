@@ -59,6 +59,19 @@ test "a 61st phrase is refused, unless it breaks an earlier rule" {
   expect book.cards.size == 60
 }
 
+test "none of his phrases is offered, in any part or capitals, and nor is one of yours" {
+  var book = Book()
+  for n in 0..each(1, 60) { book.add(:middle, nth_card(n, :middle, 1).phrase()) }
+  cousin = Card(:beginning, "My cousin")
+  for card in phrases.all_cards(latest_edition) + book.cards {
+    parts: List<Part> = if card.part == :ending { [:ending] } else { [:beginning, :middle] }
+    for part in parts {
+      copies = [card.phrase(), unicode.upper(card.phrase())].map(it => Card(part, tidy(part, it)))
+      expect book.offers(copies + [cousin]) == [cousin]
+    }
+  }
+}
+
 // Saved and sent phrases are tidied again as they're read, which mustn't change them.
 test "any letter can start a phrase, which then stays as it is" {
   for code in 0..0x300 {
