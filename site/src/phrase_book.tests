@@ -83,7 +83,8 @@ test "a phrase that you wrote before it was his stays in your book and your deal
   tab.reload()
   expect book_in(tab).is_empty() and tab.texts(css(".phrase")) == dealt
   tab.click("My phrases")
-  tab.click("Keep danced")
+  expect not tab.is_visible("Keep danced")
+  add_phrase(tab, "middle", "danced")
   expect tab.is_visible("A fine phrase, but it's already one of mine.")
   expect tab.is_visible("In your book: 0 of 60")
 }

@@ -108,7 +108,15 @@ pub fn Book.offers(self, dealt: [Card]) -> List<Card> {
     }
   }
 
-  dealt.filter(card => not @has(card))
+  dealt.filter(card => @would_take(card))
+}
+
+// Whether nothing but a lack of room could keep this card out.
+fn Book.would_take(self, card: Card) -> Bool {
+  claim if result and @cards.size < 60 { @judge(card.part, card.phrase()) returns _ }
+
+  _ = @judge(card.part, card.phrase()) catch refusal { return refusal == :book_full }
+  true
 }
 
 // A card's tale, with one of his phrases for each other part.
