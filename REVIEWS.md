@@ -39,3 +39,7 @@ The six questions above are still open. SPEC.md and README.md don't settle these
 7. **Should the game support high contrast?** It's the nearest thing to a bug that I saw. With forced colors on, light or dark, as in Windows' contrast themes, open `/?deal=v2.172.end&moves=0a5a0b1c` and press Hint. The threads, stars, diamonds and nearly all the knots are invisible, and he says "You can land from a , and I can from a ." The numbers and words still show.
 8. **Should a tale's button show on a phone held sideways?** At 667x375, 844x390 or 932x430, open `/?deal=v2.172.end&moves=0a5a0b1c3a` and let him land. The tale's only button is wholly out of sight, and a tap outside does nothing, so the game can seem stuck until you think to scroll the tale.
 9. **Should dropping something other than a card play one?** Pick up a card, select some of Anansi's words, and drag them onto a thread that would take the card. It's played, though Take back returns it.
+
+## 2027-01-08, the owner's answers
+
+All nine questions are settled, and README.md gives each answer. The game changed for 1, 3, 5, 7 and 8, and stays as built for 2, 4, 6 and 9.
