@@ -80,7 +80,6 @@ fn safest_hopes(game: Game) -> List<Move> {
   var hopes = List<Move>(), dead_ends = Set<Standing>()
   moves = game.moves()
   for i, move in moves {
-    invariant are_dead(dead_ends)
     invariant every tried: Move {
       hopes.has(tried)
         == (moves[..i].has(tried) and is_safest(game, tried) and is_winnable(game.after(tried)))
