@@ -1,7 +1,7 @@
 import random
-import test_tabs { css, wait }
+import test_tabs { becomes_true, css, wait }
 import ./remarks { greeting }
-import ./visits { open_address, open_game, said, tallies, told }
+import ./visits { open_address, open_game, put, said, scores, tallies, told }
 
 with test_tabs
 
@@ -15,6 +15,28 @@ test "an address that someone has kept still opens the game that they played" {
   expect tab.texts(css(".final")) == ["You 3, Anansi 0"]
   expect told(tab, 0)
     == "The second loudest frog in Ghana ate eleven hot peppers, blushed and eloped."
+}
+
+test "a reload returns a card that's still being counted" {
+  tab = open_game()
+  put(tab, "An impatient tortoise", "Left")
+  expect becomes_true(10s, () => tab.is_visible("One, two…"))
+  tab.reload()
+  expect tab.count(css(".hand.you li")) == 10 and tab.address() == "/?deal=2&moves="
+  expect tallies(tab) == ["13 knots to go", "17 knots to go", "15 knots to go"]
+  expect said(tab).starts_with("Akwaaba, welcome!")
+}
+
+test "a reload closes his tale, and leaves him the story" {
+  set_time_limit(120s)
+  tab = open_address("/?deal=v2.172.end&moves=0a5a0b1c3a")
+  expect becomes_true(30s, () => tab.is_visible(css("#tale")))
+  tab.reload()
+  expect not tab.is_visible(css("#tale")) and said(tab) == untouched
+  expect tallies(tab) == ["Anansi's", "12 knots to go", "12 knots to go"]
+  expect scores(tab) == ["0 stories kept", "1 story kept"]
+  tab.click("Storybook")
+  expect tab.is_visible(css(".blank"))
 }
 
 test "he says when an address has lost moves, and a reload finds it whole" {

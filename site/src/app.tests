@@ -97,6 +97,14 @@ test "the hands show whose turn it is, and which card is being counted" {
   expect tab.texts(css(".playing .phrase")) == ["fell into the fufu"]
 }
 
+test "once your card is counted, he checks the sum and thinks, and Hint has to wait" {
+  tab = open_game()
+  put(tab, "An impatient tortoise", "Left")
+  expect becomes_true(10s, () => tab.is_visible("My turn. Let me see…"))
+  expect said(tab) == "13 take away 3 is 10. Ah, Tortoise. We've had some awkward dinners."
+  expect tab.is_disabled("Hint") and tab.address() == "/?deal=2&moves=1a"
+}
+
 test "hasty clicks don't play a card twice or out of turn" {
   tab = open_game()
   tab.click("Auntie Python")

@@ -87,6 +87,26 @@ test "he says which rule a phrase breaks, and leaves it to be corrected" {
   expect tab.is_visible("In your book: 4 of 60")
 }
 
+test "an accent that's typed as a character of its own isn't a letter" {
+  tab = open_game()
+  tab.click("My phrases")
+  add_phrase(tab, "beginning", "My cousin Zoe\u{308}")
+  expect verdict(tab).starts_with("I can't count “Zoe\u{308}”.")
+  add_phrase(tab, "beginning", "My cousin Zoë")
+  expect tab.texts(css(".written .wording")) == ["My cousin Zoë"]
+}
+
+test "closing the book drops a phrase that wasn't added" {
+  tab = open_game()
+  tab.click("My phrases")
+  tab.click("middle")
+  tab.type("Your phrase", "fed the moon")
+  tab.press("escape")
+  tab.click("My phrases")
+  expect tab.value("Your phrase") == "" and tab.is_checked("beginning")
+  expect tab.is_visible("In your book: 0 of 60")
+}
+
 test "typing a 3 doesn't choose a thread" {
   tab = open_game()
   tab.click("Auntie Python")

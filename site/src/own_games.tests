@@ -6,7 +6,7 @@ import ./rules/phrases { latest_edition }
 import ./rules/samples { cards_of }
 import ./visits {
   book_in, follow_hints, open_address, game_in, open_game, said, take_turn, tallies, three_phrases,
-  write_book,
+  told, write_book,
 }
 
 with test_tabs
@@ -161,4 +161,12 @@ test "a stranger rides on the thread, in the tale and in the storybook" {
   tab.click("Storybook")
   expect tab.texts(css("dialog li")) == [tale]
   expect tab.attribute(css("dialog .hero"), "data-hero") == "stranger"
+}
+
+test "the first character that a beginning names by a whole word is the one who rides" {
+  tab = open_address("/?deal=v2.77.b-A-frog-on-a-tortoise.b-The-goat%27s-dentist.end&moves=1a1b")
+  expect told(tab, 0) == "The goat's dentist" and told(tab, 1) == "A frog on a tortoise"
+  expect tab.attribute(css("#thread-0 .hero"), "data-hero") == "stranger"
+  expect tab.attribute(css("#thread-1 .hero"), "data-hero") == "frog"
+  expect tallies(tab) == ["15 knots to go", "11 knots to go", "15 knots to go"]
 }

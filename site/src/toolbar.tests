@@ -153,6 +153,16 @@ test "Aso keeps a win possible when that's just as safe, and only then" {
     == "My wife Aso would put “misplaced the sea” on the right thread. That's safest, but it gives up the win."
 }
 
+test "where several of the safest moves keep a win possible, Aso hands you her pick of them" {
+  address = "/?deal=v2.172.end&moves=0a5a0b1c0c2c"
+  tab = open_address(address)
+  tab.click("Hint")
+  expect said(tab)
+    == "My wife Aso would put “insulted a mountain” on the left thread. But you'll only win if I slip."
+  expect tab.texts(css("[aria-pressed=true] .phrase")) == ["insulted a mountain"]
+  expect tallies(tab) == ["9 − 3 = 6", "12 − 3 = 9", "6 − 3 = 3"] and tab.address() == address
+}
+
 test "the rules open over the game, and keys pressed there don't play a card" {
   tab = open_game()
   tab.click("Auntie Python")
