@@ -1,16 +1,12 @@
 // The game is kept in the page's address, so that it survives a reload and can be sent to a friend.
 import router
-import ./rules/deal { OwnCards }
+import ./rules/deal { Deal }
 import ./rules/deal_name
 import ./rules/history { History }
-import ./rules/phrases { Edition }
 
-pub fn read() -> History? {
-  (seed, own, edition) = try named_deal()
-  History.replay(seed, moves(), own: own, edition: edition)
-}
+pub fn read() -> History? { History.replay(try named_deal(), moves()) }
 
-pub fn named_deal() -> (u32, OwnCards, Edition)? { deal_name.read(try router.query("deal")) }
+pub fn named_deal() -> Deal? { deal_name.read(try router.query("deal")) }
 
 fn moves() -> Text { router.query("moves") else "" }
 
@@ -31,6 +27,5 @@ fn has_two(name: Str) -> Bool {
 }
 
 pub fn write(history: History) {
-  name = deal_name.write(history.seed, history.own, history.edition)
-  router.replace("?deal={name}&moves={history.notation()}")
+  router.replace("?deal={deal_name.write(history.deal)}&moves={history.notation()}")
 }

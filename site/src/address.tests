@@ -1,6 +1,7 @@
 import random
 import test_tabs { becomes_true, css, wait }
 import ./remarks { greeting }
+import ./rules/samples { numbered }
 import ./visits { open_address, open_game, put, said, scores, tallies, told }
 
 with test_tabs
@@ -62,7 +63,7 @@ test "he says when he couldn't read the deal" {
 test "however a game's moves are damaged, he says so just when he has dropped some" {
   set_time_limit(120s)
   var rng = random.new(each(0..4))
-  var history = History(u32(rng.below(100_000)))
+  var history = History(numbered(rng.below(100_000)))
   while rng.choice(history.game.moves()) is some(move) { history.play(move) }
   whole = history.notation()
   tab = open_game()
@@ -72,7 +73,7 @@ test "however a game's moves are damaged, he says so just when he has dropped so
     // The junk takes the place of some of the moves, which may be none or all of them.
     from = rng.between(0, whole.size)
     to = rng.between(from, whole.size)
-    sent = "/?deal={history.seed}&moves={whole[..from]}{junk}{whole[to..]}"
+    sent = "/?deal={history.deal.seed}&moves={whole[..from]}{junk}{whole[to..]}"
     tab.visit(sent)
     expect sent.starts_with(tab.address())
     expect (said(tab) == blew_away) == (tab.address() != sent)

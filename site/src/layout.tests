@@ -1,7 +1,9 @@
 import test_tabs { BrowserTab, css, wait }
 import ./rules/card { Card }
+import ./rules/deal { Deal }
 import ./rules/deal_name
 import ./rules/history { History }
+import ./rules/samples { numbered }
 import ./visits { open_address, open_game, put, said, screens, told }
 
 with test_tabs
@@ -91,8 +93,8 @@ test "a long word on the right thread doesn't run off a phone" {
 }
 
 // The address of a finished game in which both players played their longest words first.
-fn long_winded_game(deal: u32) -> Text {
-  var history = History(deal)
+fn long_winded_game(deal: Int) -> Text {
+  var history = History(numbered(deal))
   while history.game.turn is some(player) {
     hand = copy history.game.hands.of(player)
     longest =
@@ -252,7 +254,7 @@ const widest_cards: List<Card> = [
 
 // A deal of those cards, in which Aso would start with the first.
 fn widest_deal() -> Text {
-  "/?deal={deal_name.write(0, widest_cards, :first).percent_encode()}"
+  "/?deal={deal_name.write(Deal { edition: :first, seed: 0, own: widest_cards }).percent_encode()}"
 }
 
 test "a word of 14 characters is neither clipped nor split, on its card or on a thread" {

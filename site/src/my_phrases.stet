@@ -8,6 +8,7 @@ import ./preferences
 import ./remarks { Remark }
 import ./rules/book { book_limit, sample_tale }
 import ./rules/card { Card, Part }
+import ./rules/phrases { latest_edition }
 
 table explanation(part: Part) -> Str {
   :beginning => "says who the story is about, like “A tortoise”."
@@ -20,7 +21,7 @@ pub view MyPhrases(on.close) {
   var typed = ""
   var remark: Remark = remarks.invitation
   live cards = phrase_book.book.cards
-  live offers = phrase_book.book.offers(play.history.own)
+  live offers = phrase_book.book.offers(play.history.deal.own)
 
   fn add(chosen: Part, phrase: Str) -> Bool {
     phrase_book.add(chosen, phrase) catch refusal {
@@ -111,7 +112,7 @@ pub view MyPhrases(on.close) {
 }
 
 fn acceptable(part: Part, typed: Str) -> Card? {
-  phrase_book.book.judge(part, typed) catch _ { return none }
+  phrase_book.book.judge(part, typed, latest_edition) catch _ { return none }
 }
 
 view Phrases(cards: [Card], verb: Str, on.choose: Card) {

@@ -1,6 +1,7 @@
 // Games that have a player's own phrases in them.
 import test_tabs { BrowserTab, css, open_tab, wait }
 import ./rules/card { Card, Part }
+import ./rules/deal { Deal }
 import ./rules/deal_name
 import ./rules/phrases { latest_edition }
 import ./rules/samples { cards_of }
@@ -149,9 +150,8 @@ test "a friend gets the same game, and is offered its phrases" {
 }
 
 test "a stranger rides on the thread, in the tale and in the storybook" {
-  tab = open_address(
-    "/?deal={deal_name.write(25, three_phrases, :first).percent_encode()}&moves=0b1a0c3c2c1a"
-  )
+  deal = Deal { edition: :first, seed: 25, own: three_phrases }
+  tab = open_address("/?deal={deal_name.write(deal).percent_encode()}&moves=0b1a0c3c2c1a")
   expect tab.attribute(css("#thread-2 .hero"), "data-hero") == "stranger"
   take_turn(tab, "yawned and became king", "Right")
   tale = "My cousin Zoë rode a porcupine to market, argued with an echo, yawned and became king."

@@ -3,6 +3,7 @@ import json { Json }
 import storage
 import ./rules/book { Book, wording }
 import ./rules/card { Card, Part }
+import ./rules/phrases { latest_edition }
 
 data Written { added: Moment, part: Part, phrase: Text }
 Written is Json
@@ -19,7 +20,7 @@ pub live book: Book = book_of(@saved.all.values())
 fn book_of(records: [Written]) -> Book {
   var found = Book()
   for record in records.sorted_by(it => it.added) {
-    found.add(record.part, record.phrase, edition: :first) catch _ { continue }
+    found.add(record.part, record.phrase, :first) catch _ { continue }
   }
 
   found
@@ -27,7 +28,7 @@ fn book_of(records: [Written]) -> Book {
 
 // Fails with Anansi's Refusal.
 pub fn add(part: Part, typed: Str) {
-  card = @book.judge(part, typed)
+  card = @book.judge(part, typed, latest_edition)
   @saved.set(wording(card), Written { added: Clock.now(), part, phrase: card.phrase() })
 }
 

@@ -7,7 +7,7 @@ import ./preferences
 import ./remarks { Remark }
 import ./rules/card { Card }
 import ./rules/chances { asos_hint }
-import ./rules/deal { draw }
+import ./rules/deal { Deal, draw }
 import ./rules/game { Game, Move }
 import ./rules/history { History }
 import ./rules/phrases { latest_edition }
@@ -34,7 +34,7 @@ pub type Phase =
   | over
 
 // If the address has no game, deal 0 only stands in until one has been dealt.
-pub var history: History = address.read() else History(0)
+pub var history: History = address.read() else History(Deal { edition: :first, seed: 0 })
 pub live game: Game = @history.game
 
 pub var phase: Phase = if address.named_deal() is none { :dealing } else { :choosing }
@@ -79,7 +79,7 @@ task deal_afresh {
   seed = u32(Random.below(deal_count))
   var rng = random.stream(seed, 1)
   own = if preferences.deals_own { draw(phrase_book.book.cards, edit rng) } else { [] }
-  @history = History(seed, own: own, edition: latest_edition)
+  @history = History(Deal { edition: latest_edition, seed, own })
   carry_on(@remark)
 }
 

@@ -1,7 +1,7 @@
 import random
 import test_tabs { BrowserTab, css, wait }
 import ./referee { Referee, read_hands }
-import ./rules/deal { draw }
+import ./rules/deal { Deal, draw }
 import ./rules/deal_name
 import ./rules/samples { random_book }
 import ./visits { open_game, scores, take_turn, tallies, told }
@@ -62,8 +62,8 @@ test "a referee agrees with the page for a whole game, with mistakes, Take back 
   tab = open_game(deal: 9_001 * number)
   if number >= 12 {
     own = if number < 16 { draw(random_book(edit rng), edit rng) } else { [] }
-    name = deal_name.write(u32(number), own, if number < 15 { :first } else { :second })
-    tab.visit("/?deal={name.percent_encode()}")
+    deal = Deal { edition: if number < 15 { :first } else { :second }, seed: u32(number), own }
+    tab.visit("/?deal={deal_name.write(deal).percent_encode()}")
   }
 
   tab.type("Anansi's mood", "{["Sleepy", "Crafty", "Legendary"][number % 3]} Anansi")

@@ -1,6 +1,7 @@
 import random
 import test_tabs { becomes_true, css, wait }
 import ./rules/history { History }
+import ./rules/samples { numbered }
 import ./rules/tactics { can_force_win }
 import ./visits { lose, open_address, open_game, said, scores, take_turns, tallies, turn_for, win }
 
@@ -55,7 +56,7 @@ test "in any game that isn't won, the result gives the whole move that let the w
   tab = open_game()
   var sides = Set<Text>()
   for deal in 0..12 {
-    var history = History(u32(deal)), rng = random.new(deal)
+    var history = History(numbered(deal)), rng = random.new(deal)
     var last_sure_turn: (Text, Text) = ("", "")
     while rng.choice(history.game.moves()) is some(move) {
       if history.game.turn == :you and can_force_win(history.game) {

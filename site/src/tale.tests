@@ -1,7 +1,7 @@
 import random
 import test_tabs { BoundingBox, BrowserTab, becomes_true, css, wait }
 import ./rules/card { Card, Part }
-import ./rules/deal { OwnCards }
+import ./rules/deal { Deal, OwnCards }
 import ./rules/deal_name
 import ./rules/history { History }
 import ./visits { open_address, open_game, put, scores, screens, take_turn, tallies, turn_for }
@@ -146,8 +146,8 @@ fn cards_with(letters: Size) -> List<Card> {
 fn before_longest_tale(own: OwnCards) -> (Text, Text, Text) {
   var rng = random.new(1), longest = 0
   var found: (Text, Text, Text) = ("", "", "")
-  dealt = History(3, own: own, edition: :second)
-  name = deal_name.write(dealt.seed, own, dealt.edition).percent_encode()
+  dealt = History(Deal { edition: :second, seed: 3, own })
+  name = deal_name.write(dealt.deal).percent_encode()
   for _ in 0..100 {
     var history = copy dealt
     while rng.choice(history.game.moves()) is some(move) {

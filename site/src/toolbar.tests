@@ -1,5 +1,6 @@
 import test_tabs { css, open_tab, wait }
 import ./rules/history { History }
+import ./rules/samples { numbered }
 import ./rules/tactics { best_move }
 import ./visits {
   follow_hints, open_address, open_game, put, said, scores, take_turn, take_turns, tallies, told,
@@ -74,7 +75,7 @@ test "his mood changes how he plays, and is remembered" {
 test "he counts as far ahead as his mood says" {
   var replies = Set<Text>()
   for (mood, cards_ahead) in [("Sleepy", 1), ("Crafty", 3), ("Legendary", 20)] {
-    var expected = History.replay(23, "0a")
+    var expected = History.replay(numbered(23), "0a")
     expected.play(best_move(expected.game, cards_ahead) else panic("he has a beginning"))
     replies.add(expected.notation())
 
@@ -89,7 +90,7 @@ test "he counts as far ahead as his mood says" {
 }
 
 test "Aso counts to the end, whatever his mood" {
-  game = History(23).game
+  game = numbered(23).game()
   best = best_move(game, 20) else panic("you have a beginning")
   expect best_move(game, 1)?.card != best.card and best_move(game, 3)?.card != best.card
 

@@ -32,8 +32,8 @@ pub fn put(tab: BrowserTab, phrase: Str, story: Str) {
 pub fn game_in(tab: BrowserTab) -> Game {
   (start, moves) = tab.address().cut_text("&moves=")
   name = start.strip_prefix("/?deal=")?.percent_decode() else panic("the address has a deal")
-  (seed, own, edition) = deal_name.read(name) else panic("the page wrote it")
-  History.replay(seed, moves else "", own: own, edition: edition).game
+  deal = deal_name.read(name) else panic("the page wrote it")
+  History.replay(deal, moves else "").game
 }
 
 // A move of yours, as the card and the thread to press.

@@ -67,7 +67,7 @@ fn printed(part: Part, phrase: Str) -> Card {
 }
 
 // The card that `add` would add. Only the edition's phrases count as his.
-pub fn Book.judge(self, part: Part, typed: Str, edition: Edition = latest_edition) -> Card {
+pub fn Book.judge(self, part: Part, typed: Str, edition: Edition) -> Card {
   // No card is refused unless it's his or yours already, or the book is full.
   claim if printed(part, tidy(part, typed)) returns written {
     fails == (is_his(written, edition) or @has(written) or @cards.size == 60)
@@ -80,7 +80,7 @@ pub fn Book.judge(self, part: Part, typed: Str, edition: Edition = latest_editio
   card
 }
 
-pub fn Book.add(edit self, part: Part, typed: Str, edition: Edition = latest_edition) {
+pub fn Book.add(edit self, part: Part, typed: Str, edition: Edition) {
   spec before = old @cards
   claim if fails { @cards == before }
   claim if succeeds {
@@ -90,7 +90,7 @@ pub fn Book.add(edit self, part: Part, typed: Str, edition: Edition = latest_edi
       and card.phrase() == tidy(part, typed)
   }
 
-  @cards.push(@judge(part, typed, edition: edition))
+  @cards.push(@judge(part, typed, edition))
 }
 
 // Which of a game's cards you're invited to keep. A full book gets offers too, since you can make
@@ -98,7 +98,8 @@ pub fn Book.add(edit self, part: Part, typed: Str, edition: Edition = latest_edi
 pub fn Book.offers(self, dealt: [Card]) -> List<Card> {
   // Keep is never refused, except for lack of room.
   claim every card in result {
-    dealt.has(card) and (@cards.size == 60 or @judge(card.part, card.phrase()) returns _)
+    dealt.has(card)
+      and (@cards.size == 60 or @judge(card.part, card.phrase(), latest_edition) returns _)
   }
 
   // A card that was written by the rules is offered just when it's neither his nor yours.
@@ -113,9 +114,14 @@ pub fn Book.offers(self, dealt: [Card]) -> List<Card> {
 
 // Whether nothing but a lack of room could keep this card out.
 fn Book.would_take(self, card: Card) -> Bool {
-  claim if result and @cards.size < 60 { @judge(card.part, card.phrase()) returns _ }
+  claim if result and @cards.size < 60 {
+    @judge(card.part, card.phrase(), latest_edition) returns _
+  }
 
-  _ = @judge(card.part, card.phrase()) catch refusal { return refusal == :book_full }
+  _ = @judge(card.part, card.phrase(), latest_edition) catch refusal {
+    return refusal == :book_full
+  }
+
   true
 }
 

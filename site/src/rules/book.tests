@@ -12,8 +12,8 @@ test tidy {
 // What becomes of a phrase in a book that has one already.
 fn verdict(part: Part, typed: Str) -> Refusal? {
   var book = Book()
-  book.add(:beginning, "Fed the Mɔɔn")
-  book.add(part, typed) catch refusal { return refusal }
+  book.add(:beginning, "Fed the Mɔɔn", latest_edition)
+  book.add(part, typed, latest_edition) catch refusal { return refusal }
   none
 }
 
@@ -53,15 +53,22 @@ test "none of his phrases can be typed, old or new" {
 
 test "a 61st phrase is refused, unless it breaks an earlier rule" {
   var book = Book()
-  for n in 0..60 { book.add(:middle, nth_card(n, :middle, 8).phrase()) }
-  expect book.add(:middle, "fed the moon") fails Refusal.book_full
-  expect book.add(:middle, nth_card(0, :middle, 8).phrase()) fails Refusal.already_yours
+  for n in 0..60 {
+    book.add(:middle, nth_card(n, :middle, 8).phrase(), latest_edition)
+  }
+
+  expect book.add(:middle, "fed the moon", latest_edition) fails Refusal.book_full
+  first = nth_card(0, :middle, 8).phrase()
+  expect book.add(:middle, first, latest_edition) fails Refusal.already_yours
   expect book.cards.size == 60
 }
 
 test "none of his phrases is offered, in any part or capitals, and nor is one of yours" {
   var book = Book()
-  for n in 0..each(1, 60) { book.add(:middle, nth_card(n, :middle, 1).phrase()) }
+  for n in 0..each(1, 60) {
+    book.add(:middle, nth_card(n, :middle, 1).phrase(), latest_edition)
+  }
+
   cousin = Card(:beginning, "My cousin")
   for card in phrases.all_cards(latest_edition) + book.cards {
     parts: List<Part> = if card.part == :ending { [:ending] } else { [:beginning, :middle] }
@@ -77,15 +84,15 @@ test "any letter can start a phrase, which then stays as it is" {
   for code in 0..0x300 {
     letter = Word.of("{Char.of(u32(code)) else ' '}") else continue
     for part in [Part.beginning, Part.middle] {
-      card = Book().judge(part, "{letter}x")
-      expect Book().judge(part, card.phrase()) == card
+      card = Book().judge(part, "{letter}x", latest_edition)
+      expect Book().judge(part, card.phrase(), latest_edition) == card
       expect wording(card) == wording(Card(:middle, "{letter}X"))
     }
   }
 }
 
 test "whatever is typed is refused, or drops a knot for each word" (part: Part, typed: Text) {
-  card = Book().judge(part, typed) catch _ { return }
+  card = Book().judge(part, typed, latest_edition) catch _ { return }
   expect card.drop() == unicode.words(typed).count(word => word != ".")
 }
 

@@ -1,4 +1,4 @@
-// Shuffling and dealing. The same seed and edition always give the same deal.
+// Shuffling and dealing. The way in is `Deal.game`, which always gives a Deal the same game.
 //
 // Addresses that people have kept rely on that, so what's dealt here is fixed for good
 // (old_addresses.tests). That includes the moves that `is_lively` gets from tactics.stet.
@@ -23,6 +23,9 @@ table hand_size(part: Part) -> Size {
 // The cards of a player's own that go into a deal, which are at most as many as one hand has.
 pub type OwnCards = List<Card> where Part.all.all(part => of_part(it, part).size <= hand_size(part))
 
+// Which deal it is. This is all that an address needs to get the same threads and hands again.
+pub data Deal { edition: Edition, seed: u32, own: OwnCards = [] }
+
 pub fn of_part(cards: [Card], part: Part) -> List<Card> { cards.filter(card => card.part == part) }
 
 // As many of a book's cards as a deal has room for.
@@ -38,41 +41,44 @@ pub fn draw(book: [Card], edit rng: Rng) -> OwnCards {
     + rng.sample(of_part(book, :ending), hand_size(:ending))
 }
 
-// Many shuffles are lost from the start, or so cagey that hardly a story lands. Anansi is too good
-// a host to deal those, so he shuffles again.
-pub fn deal(seed: u32, edition: Edition) -> Game {
-  claim is_sure_win(result) and is_lively(result)
-  claim is_fresh(result)
+// The game as it's dealt, with your own cards in place of some of his.
+pub fn Deal.game(self) -> Game {
+  claim is_sure_win(result) and is_fresh(result) and has_all(result, @own)
+  claim if @own.is_empty() { is_lively(result) }
 
-  var rng = random.new(seed)
+  var rng = random.new(@seed)
+  if not @own.is_empty() { return shuffle_or_stack(self, edit rng) }
+
+  // With only his own phrases, he never gives up.
   loop {
-    game = shuffle([], edition, edit rng)
-    if is_lively(game) and can_force_win(game) { return game }
+    if good_shuffle(self, edit rng) is some(game) { return game }
   }
 }
 
-// A deal that has these cards in place of some of his.
-pub fn deal_with(seed: u32, own: OwnCards, edition: Edition) -> Game {
-  claim is_sure_win(result) and is_fresh(result) and has_all(result, own)
+// Nobody can try every book, so this doesn't count on a shuffle passing.
+fn shuffle_or_stack(deal: Deal, edit rng: Rng) -> Game {
+  claim terminates
+  claim is_sure_win(result) and is_fresh(result) and has_all(result, deal.own)
 
-  if own.is_empty() { deal(seed, edition) } else { shuffle_or_stack(seed, own, edition) }
+  good_shuffle(deal, edit rng) else stacked_deal(deal.own)
 }
 
 // With the most lopsided cards that were tried, about one shuffle in 25 passes.
 const most_shuffles = 500
 
-// Nobody can try every book, so this doesn't count on a shuffle passing.
-fn shuffle_or_stack(seed: u32, own: OwnCards, edition: Edition) -> Game {
-  claim terminates
-  claim is_sure_win(result) and is_fresh(result) and has_all(result, own)
+// Many shuffles are lost from the start, or so cagey that hardly a story lands. Anansi is too good
+// a host to deal those, so he shuffles again.
+fn good_shuffle(deal: Deal, edit rng: Rng) -> Game? {
+  claim if result is some(game) {
+    is_sure_win(game) and is_lively(game) and is_fresh(game) and has_all(game, deal.own)
+  }
 
-  var rng = random.new(seed)
   for _ in 0..most_shuffles {
-    game = shuffle(own, edition, edit rng)
+    game = shuffle(deal.own, deal.edition, edit rng)
     if is_lively(game) and can_force_win(game) { return game }
   }
 
-  stacked_deal(own)
+  none
 }
 
 // No story has begun, each player holds ten cards, and you go first.

@@ -8,7 +8,7 @@ const seeds: List<u32> = List.filled_by(12, i => u32(i))
   + [u32.max_value()]
 
 test "each player gets two beginnings, four middles and four endings, and no card comes twice" {
-  game = deal(each(seeds), each(Edition.all))
+  game = Deal { seed: each(seeds), edition: each(Edition.all) }.game()
   for hand in [game.hands.yours, game.hands.his] {
     expect Part.all.map(part => hand.count(card => card.part == part)) == [2, 4, 4]
   }
@@ -19,13 +19,13 @@ test "each player gets two beginnings, four middles and four endings, and no car
 }
 
 test "a seed gives its own deal, every time" {
-  edition = each(Edition.all)
-  expect deal(1, edition) == deal(1, edition)
-  expect deal(1, edition) != deal(2, edition)
+  deal = Deal { edition: each(Edition.all), seed: 1 }
+  expect deal.game() == deal.game()
+  expect deal.game() != Deal { ..deal, seed: 2 }.game()
 }
 
 test "counting to the end beats him in any mood" {
-  dealt = deal(each(seeds), each(Edition.all))
+  dealt = Deal { seed: each(seeds), edition: each(Edition.all) }.game()
   for mood in Mood.all {
     var game = copy dealt
     while best_move(game, if game.turn == :you { to_the_end } else { mood.foresight })
@@ -65,7 +65,7 @@ test "a deal has your cards in place of his, keeps its mix, and can be won" {
   }
 
   edition = each(Edition.all)
-  game = deal_with(u32(rng.below(100_000)), own, edition)
+  game = Deal { edition, seed: u32(rng.below(100_000)), own }.game()
   expect game.stories.all(story => 13 <= story.length <= 18)
   expect_fair_deal(game, own, edition)
 }
@@ -75,7 +75,7 @@ test "the most lopsided books give deals that can be won" {
     + cards_of(:middle, 4, each(1, 2, 8))
     + cards_of(:ending, 4, each(3, 8))
   edition = each(Edition.all)
-  game = deal_with(each(0, 1), own, edition)
+  game = Deal { edition, seed: each(0, 1), own }.game()
   expect game.stories.all(story => 13 <= story.length <= 18)
   expect_fair_deal(game, own, edition)
 }
@@ -104,7 +104,7 @@ test "300 deals of the second edition show every phrase, and some have none of t
   own: List<Card> = if each(false, true) { [Card(:beginning, "My cousin Zoë")] } else { [] }
   var seen = Set<Card>(), counts_of_new = Set<Int>()
   for i in 0..300 {
-    game = deal_with(u32(333 * i), own, :second)
+    game = Deal { edition: :second, seed: u32(333 * i), own }.game()
     expect_fair_deal(game, own, :second)
     held = game.hands.yours + game.hands.his
     for card in held { seen.add(card) }
@@ -123,6 +123,7 @@ test "no card comes twice if you wrote it before he did, in any part or capitals
   })
 
   own = draw(book, edit rng)
-  expect_fair_deal(deal_with(u32(rng.below(100_000)), own, :second), own, :second)
+  game = Deal { edition: :second, seed: u32(rng.below(100_000)), own }.game()
+  expect_fair_deal(game, own, :second)
   expect_fair_deal(stacked_deal(own), own, :second)
 }

@@ -7,7 +7,7 @@
 // (old_addresses.tests).
 import ./book { Book }
 import ./card { Card, Part }
-import ./deal { OwnCards }
+import ./deal { Deal, OwnCards }
 import ./phrases { Edition }
 
 table first_word(edition: Edition) -> Str {
@@ -21,23 +21,23 @@ table initial(part: Part) -> Str {
   :ending    => "e"
 }
 
-pub fn write(seed: u32, own: OwnCards, edition: Edition) -> Text {
-  if edition == :first and own.is_empty() { return "{seed}" }
-  listed = own.map(card => ".{initial(card.part)}-{card.words.join("-")}").join("")
-  "{first_word(edition)}.{seed}{listed}.end"
+pub fn write(deal: Deal) -> Text {
+  if deal.edition == :first and deal.own.is_empty() { return "{deal.seed}" }
+  listed = deal.own.map(card => ".{initial(card.part)}-{card.words.join("-")}").join("")
+  "{first_word(deal.edition)}.{deal.seed}{listed}.end"
 }
 
-pub fn read(name: Str) -> (u32, OwnCards, Edition)? {
-  if name.to_int() is some(number) { return (try u32.of(number), [], :first) }
+pub fn read(name: Str) -> Deal? {
+  if name.to_int() is some(number) { return Deal { edition: :first, seed: try u32.of(number) } }
   (word, rest) = (try name.strip_suffix(".end")).cut('.')
   edition = try Edition.all.first_where(it => first_word(it) == word)
   (number, listed) = (try rest).cut('.')
   seed = try u32.of(try number.to_int())
   book = if listed is some(fields) { try book_of(fields) } else { Book() }
-  own = try OwnCards.of(book.cards)
+  deal = Deal { edition, seed, own: try OwnCards.of(book.cards) }
 
   // A book tidies what it's given, but nobody could have been dealt a phrase that needed it.
-  if write(seed, own, edition) == name { (seed, own, edition) } else { none }
+  if write(deal) == name { deal } else { none }
 }
 
 // Phrases that are sent have to keep the same rules as those that are typed, but may have been
@@ -47,7 +47,7 @@ fn book_of(listed: Str) -> Book? {
   for field in listed.split('.') {
     (letter, words) = field.cut('-')
     part = try Part.all.first_where(it => initial(it) == letter)
-    book.add(part, (try words).replace("-", " "), edition: :first) catch _ { return none }
+    book.add(part, (try words).replace("-", " "), :first) catch _ { return none }
   }
 
   book

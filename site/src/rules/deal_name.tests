@@ -5,16 +5,17 @@ import ./samples { random_book }
 test "a deal's name reads back, and no start of it names a deal" {
   var rng = random.new(each(0..100))
   (seed, own) = (u32(rng.below(100_000)), draw(random_book(edit rng), edit rng))
-  edition = each(Edition.all)
-  name = write(seed, own, edition)
-  expect read(name) == (seed, own, edition)
+  deal = Deal { edition: each(Edition.all), seed, own }
+  name = write(deal)
+  expect read(name) == deal
   for size in 0..name.size { expect read(name.first_bytes(size)) is none }
 }
 
 test "with only his phrases, a second edition's name isn't a number, and nor is any start of it" {
-  expect write(77, [], :first) == "77" and read("77") == (77, [], :first)
-  name = write(77, [], :second)
-  expect name == "v2.77.end" and read(name) == (77, [], :second)
+  (first, second) = (Deal { edition: :first, seed: 77 }, Deal { edition: :second, seed: 77 })
+  expect write(first) == "77" and read("77") == first
+  name = write(second)
+  expect name == "v2.77.end" and read(name) == second
   for size in 0..name.size { expect read(name[..size]) is none }
   expect read(
     each("v2.end", "v2..end", "v2.77..end", "v2.-1.end", "v2.4294967296.end", "v3.77.end")
@@ -23,7 +24,7 @@ test "with only his phrases, a second edition's name isn't a number, and nor is 
 
 test "a phrase isn't taken for the end of the name" {
   expect read("own.7.m-end.b-End-o'Kɔ.end")
-    == (7, [Card(:middle, "end"), Card(:beginning, "End o'Kɔ")], :first)
+    == Deal { edition: :first, seed: 7, own: [Card(:middle, "end"), Card(:beginning, "End o'Kɔ")] }
   expect read("own.7.m-end") is none
 }
 

@@ -1,24 +1,16 @@
 // A game with the moves that led to it, so that they can be taken back or written down.
 import ./best_play { a_sure_win_is_sure, is_sure_win }
 import ./card { Card }
-import ./deal { OwnCards, deal_with }
+import ./deal { Deal }
 import ./game { Game, Move }
-import ./phrases { Edition }
 import ./story { Player }
 import ./tactics { can_force_win }
 
 data Turn { before: Game, move: Move }
 
-pub type History {
-  pub readonly seed: u32,
-  pub readonly own: OwnCards,
-  pub readonly edition: Edition,
-  pub readonly game: Game,
-  turns: List<Turn>,
-}
+pub type History { pub readonly deal: Deal, pub readonly game: Game, turns: List<Turn> }
   // Every game here was really reached: the first was dealt, and a legal move led to each other.
-  claim game_at(@turns, @game, 0) == deal_with(@seed, @own, @edition)
-    and is_sure_win(game_at(@turns, @game, 0))
+  claim game_at(@turns, @game, 0) == @deal.game() and is_sure_win(game_at(@turns, @game, 0))
   claim game_at(@turns, @game, 0).turn == :you
   claim every i, turn in @turns {
     turn.before.allows(turn.move)
@@ -35,22 +27,16 @@ spec fn game_at(turns: [Turn], now: Game, played: Int) -> Game {
   if 0 <= played < turns.size { turns[played].before } else { now }
 }
 
-pub fn History.new(seed: u32, own: OwnCards = [], edition: Edition = :first) -> History {
-  claim result.seed == seed
-    and result.own == own
-    and result.edition == edition
-    and not result.has_begun()
+pub fn History.new(deal: Deal) -> History {
+  claim result.deal == deal and not result.has_begun()
 
-  History { seed, own, edition, game: deal_with(seed, own, edition), turns: [] }
+  History { deal, game: deal.game(), turns: [] }
 }
 
 pub fn History.play(edit self, move: Move) {
   require @game.allows(move)
   claim @game == (old @game).after(move)
-  claim @seed == old @seed
-    and @own == old @own
-    and @edition == old @edition
-    and @turns == old @turns + [Turn { before: old @game, move }]
+  claim @deal == old @deal and @turns == old @turns + [Turn { before: old @game, move }]
 
   @turns.push(Turn { before: @game, move })
   @game.play(move)
@@ -66,10 +52,7 @@ pub fn History.has_begun(self) -> Bool {
 // Goes back to just before your last card, which takes back Anansi's replies too.
 pub fn History.take_back(edit self) {
   spec played = old @turns
-  claim @seed == old @seed
-    and @own == old @own
-    and @edition == old @edition
-    and @turns.is_prefix_of(played)
+  claim @deal == old @deal and @turns.is_prefix_of(played)
   claim if played.any(turn => turn.before.turn == :you) {
     @turns.size < played.size
       and @game == played[@turns.size].before
@@ -124,10 +107,7 @@ pub fn History.slipped_move(self) -> (Card, Size)? {
 }
 
 pub fn History.return_to_slip(edit self) {
-  claim @seed == old @seed
-    and @own == old @own
-    and @edition == old @edition
-    and @turns.is_prefix_of(old @turns)
+  claim @deal == old @deal and @turns.is_prefix_of(old @turns)
   claim is_sure_win(@game)
   claim if is_sure_win(old @game) { self == old self } else { is_slip(old self, @turns.size) }
 
@@ -168,23 +148,12 @@ spec fn spells_move(notation: [u8], turn: Int, move: Move) -> Bool {
 }
 
 // Anyone can write a notation, so it's only followed as far as it keeps to the rules.
-pub fn History.replay(
-  seed: u32,
-  notation: Str,
-  own: OwnCards = [],
-  edition: Edition = :first,
-) -> History {
-  claim result.seed == seed
-    and result.own == own
-    and result.edition == edition
-    and follows(result, notation)
+pub fn History.replay(deal: Deal, notation: Str) -> History {
+  claim result.deal == deal and follows(result, notation)
 
-  var history = History(seed, own: own, edition: edition)
+  var history = History(deal)
   while read_move(notation, history.turns.size) is some(move) and history.game.allows(move) {
-    invariant history.seed == seed
-      and history.own == own
-      and history.edition == edition
-      and starts_with_turns(notation, history.turns)
+    invariant history.deal == deal and starts_with_turns(notation, history.turns)
 
     history.play(move)
   }
@@ -212,31 +181,16 @@ fn read_move(notation: [u8], turn: Size) -> Move? {
 
 // Replaying a history's notation, as a reload does, gives back the same game and the same turns.
 pub proof fn replays_exactly(history: History) {
-  claim if History.replay(
-    history.seed,
-    history.notation(),
-    own: history.own,
-    edition: history.edition,
-  ) returns replayed {
-    replayed == history
-  }
+  claim if History.replay(history.deal, history.notation()) returns replayed { replayed == history }
 
-  if History.replay(
-    history.seed,
-    history.notation(),
-    own: history.own,
-    edition: history.edition,
-  ) returns replayed {
+  if History.replay(history.deal, history.notation()) returns replayed {
     only_one_follows(history, replayed, history.notation())
   }
 }
 
 proof fn only_one_follows(written: History, replayed: History, notation: [u8]) {
   require spells(notation, written.turns)
-  require replayed.seed == written.seed
-    and replayed.own == written.own
-    and replayed.edition == written.edition
-    and follows(replayed, notation)
+  require replayed.deal == written.deal and follows(replayed, notation)
   claim replayed == written
 
   played = replayed.turns.size
@@ -244,7 +198,7 @@ proof fn only_one_follows(written: History, replayed: History, notation: [u8]) {
 }
 
 proof fn same_moves_same_games(a: History, b: History, played: Int) {
-  require a.seed == b.seed and a.own == b.own and a.edition == b.edition
+  require a.deal == b.deal
   require 0 <= played <= min(a.turns.size, b.turns.size)
   require every i in 0..played { a.turns[i].move == b.turns[i].move }
   claim every i in 0..played { a.turns[i] == b.turns[i] }

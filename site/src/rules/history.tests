@@ -1,38 +1,39 @@
 import random
+import ./samples { numbered }
 
 test "any game can be written down and replayed" {
-  seed = u32(each(0..6))
+  seed = each(0..6)
   var rng = random.new(seed)
-  var history = History(seed)
+  var history = History(numbered(seed))
   while rng.choice(history.game.moves()) is some(move) { history.play(move) }
-  expect History.replay(seed, history.notation()) == history
+  expect History.replay(numbered(seed), history.notation()) == history
 }
 
 test "a notation is followed up to its first fault" {
   for fault in ["0", "9a", "0d", "0c", "é", "zz0a"] {
-    expect History.replay(2, "0c2c" + fault).notation() == "0c2c"
+    expect History.replay(numbered(2), "0c2c" + fault).notation() == "0c2c"
   }
 }
 
 test "whatever is added to a notation, the game that it opens is the start of it" (rest: Text) {
-  kept = History.replay(2, "0c2c" + rest).notation()
+  kept = History.replay(numbered(2), "0c2c" + rest).notation()
   expect kept.starts_with("0c2c") and ("0c2c" + rest).starts_with(kept)
 }
 
 test "taking back returns your last card, and his reply if he has made one" {
-  var history = History.replay(2, "0c2c4c")
+  var history = History.replay(numbered(2), "0c2c4c")
   history.take_back()
-  expect history == History.replay(2, "0c2c")
+  expect history == History.replay(numbered(2), "0c2c")
   history.take_back()
-  expect history == History(2)
+  expect history == History(numbered(2))
   history.take_back()
-  expect history == History(2)
+  expect history == History(numbered(2))
 }
 
 test "however a game is thrown away, there's a turn of yours to win it from" {
-  seed = u32(each(0..12))
+  seed = each(0..12)
   var rng = random.new(seed)
-  var history = History(seed)
+  var history = History(numbered(seed))
   while rng.choice(history.game.moves()) is some(move) { history.play(move) }
   expect (history.slipped_move() is none) == (history.game.leader() == :you)
   if history.game.leader() != :you {

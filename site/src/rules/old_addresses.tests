@@ -4,15 +4,15 @@
 // If one of these fails, undo the change, and don't record a new fingerprint. Other phrases or
 // another way of dealing need a new kind of address, beside this one.
 import codec
-import random
+import random { Rng }
 import sha256
 import ./card { Card }
-import ./deal { draw }
+import ./deal { Deal, draw }
 import ./deal_name
 import ./game { Game }
 import ./history { History }
-import ./phrases { Hero }
-import ./samples { random_book }
+import ./phrases { Edition, Hero }
+import ./samples { numbered, random_book }
 import ./stacked { stacked_deal }
 
 fn fingerprint(lines: [Text]) -> Text { codec.hex(sha256.sha256(lines.join("\n"))[..8]) }
@@ -45,7 +45,7 @@ fn described(game: Game) -> Text {
 fn fingerprint_of_deals(seeds: [Int]) -> Text {
   var lines = List<Text>()
   for seed in seeds {
-    var history = History(u32(seed)), rng = random.new(seed)
+    var history = History(numbered(seed)), rng = random.new(seed)
     lines.push(described(history.game))
     while rng.choice(history.game.moves()) is some(move) { history.play(move) }
     lines.push("{history.notation()} leads to {described(history.game)}")
@@ -59,13 +59,21 @@ test "the dealing and the notation never change, or addresses that people have k
   for (seeds, recorded) in pinned_deals { expect fingerprint_of_deals(seeds) == recorded }
 }
 
+fn random_name(edition: Edition, edit rng: Rng) -> Text {
+  seed = u32(rng.below(100_000))
+  deal_name.write(Deal { edition, seed, own: draw(random_book(edit rng), edit rng) })
+}
+
+fn opened(name: Str) -> History {
+  History(deal_name.read(name) else panic("{name} no longer opens"))
+}
+
 test "deals with a player's phrases never change, or addresses that people have kept would open other games" {
   set_time_limit(120s)
   var lines = List<Text>(), rng = random.new(0)
   for _ in 0..150 {
-    name = deal_name.write(u32(rng.below(100_000)), draw(random_book(edit rng), edit rng), :first)
-    (seed, own, edition) = deal_name.read(name) else panic("{name} no longer opens")
-    var history = History(seed, own: own, edition: edition)
+    name = random_name(:first, edit rng)
+    var history = opened(name)
     lines.push("{name} opens {described(history.game)}")
     while rng.choice(history.game.moves()) is some(move) { history.play(move) }
     lines.push("{history.notation()} leads to {described(history.game)}")
@@ -85,9 +93,7 @@ const since_his: List<Text> = [
 test "deals with phrases that have since become his never change, or addresses that people have kept would open other games" {
   var lines = List<Text>()
   for number, cards in since_his {
-    (seed, own, edition) =
-      deal_name.read("own.{number}.{cards}.end") else panic("{cards} no longer opens")
-    lines.push(described(History(seed, own: own, edition: edition).game))
+    lines.push(described(opened("own.{number}.{cards}.end").game))
   }
 
   expect fingerprint(lines) == "11068d91d84607c8"
@@ -100,16 +106,8 @@ test "the second edition's phrases and deals never change, or addresses that peo
   // Deal 78868 takes 67 shuffles, which is the most of any that the page draws from.
   var names = List.filled_by(150, i => "v2.{671 * i}.end") + ["v2.78868.end", "v2.4294967295.end"]
   for i in 0..20 { names.push("v2.{i}.{since_his[i % since_his.size]}.end") }
-  for _ in 0..80 {
-    seed = u32(rng.below(100_000))
-    names.push(deal_name.write(seed, draw(random_book(edit rng), edit rng), :second))
-  }
-
-  for name in names {
-    (seed, own, edition) = deal_name.read(name) else panic("{name} no longer opens")
-    lines.push("{name} opens {described(History(seed, own: own, edition: edition).game)}")
-  }
-
+  for _ in 0..80 { names.push(random_name(:second, edit rng)) }
+  for name in names { lines.push("{name} opens {described(opened(name).game)}") }
   expect fingerprint(lines) == "797a2cef0ef4c9d0"
 }
 

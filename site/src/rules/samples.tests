@@ -1,7 +1,9 @@
-// Cards for tests in which only the number of words matters.
+// Cards, books and deals that the tests share.
 import random { Rng }
 import ./card { Card, Part }
+import ./deal { Deal }
 
+// These cards are for tests in which only the number of words matters.
 fn blah(part: Part, words: Size) -> Card { Card(part, "blah ".repeat(words).trim()) }
 
 pub fn beginning(words: Size) -> Card { blah(:beginning, words) }
@@ -44,3 +46,6 @@ pub fn random_book(edit rng: Rng) -> List<Card> {
 
   cards
 }
+
+// The deal at an address such as "/?deal=77".
+pub fn numbered(seed: Int) -> Deal { Deal { edition: :first, seed: u32(seed) } }
