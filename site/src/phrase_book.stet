@@ -1,8 +1,8 @@
 // Your own phrases, kept in this browser.
 import json { Json }
 import storage
-import ./rules/book { Book, wording }
-import ./rules/card { Card, Part }
+import ./rules/book { Book }
+import ./rules/card { Card, Part, wording }
 import ./rules/phrases { latest_edition }
 
 data Written { added: Moment, part: Part, phrase: Text }

@@ -1,7 +1,7 @@
 // A player's own phrases, and the rules for writing one.
 import unicode
-import ./card { Card, Part, Word, has_right_ands, leg_count }
-import ./phrases { Edition, latest_edition }
+import ./card { Card, Part, Word, has_right_ands, leg_count, wording }
+import ./phrases { Edition, his_copy, latest_edition }
 
 pub const book_limit = 60
 
@@ -24,23 +24,12 @@ pub type Book { pub readonly cards: List<Card> }
 
 pub fn Book.new() -> Book { Book { cards: [] } }
 
-// What two cards share if they differ only in their part or their capitals. It goes by way of
-// capitals, since those of ı and ß don't lead back to them.
-pub fn wording(card: Card) -> Text { unicode.lower_simple(unicode.upper(card.phrase())) }
+fn is_his(card: Card, edition: Edition) -> Bool { his_copy(card, edition) is not none }
 
-// Whether one of these cards has this one's wording.
-pub fn has_wording(cards: [Card], card: Card) -> Bool {
+pub fn Book.has(self, card: Card) -> Bool {
   wanted = wording(card)
-  cards.any(other => wording(other) == wanted)
+  @cards.any(other => wording(other) == wanted)
 }
-
-const first_wordings: List<Text> = phrases.all_cards(:first).map(wording)
-
-fn is_his(card: Card, edition: Edition) -> Bool {
-  first_wordings.has(wording(card)) or has_wording(phrases.additions(edition), card)
-}
-
-pub fn Book.has(self, card: Card) -> Bool { has_wording(@cards, card) }
 
 pub fn tidy(part: Part, typed: Str) -> Text {
   words = unicode.words(unicode.trim(typed).trim_suffix("."))

@@ -1,4 +1,5 @@
 // A phrase card, and how far it lowers a story.
+import unicode
 
 // Anansi counts a card's words on his legs, so no card has more words than he has legs.
 pub const leg_count = 8
@@ -85,6 +86,12 @@ pub fn Card.punctuated(self) -> List<Text> {
 
   words
 }
+
+// What two cards share if they differ only in their part or their capitals. It goes by way of
+// capitals, since those of ı and ß don't lead back to them.
+pub fn wording(card: Card) -> Text { unicode.lower_simple(unicode.upper(card.phrase())) }
+
+pub fn of_part(cards: [Card], part: Part) -> List<Card> { cards.filter(card => card.part == part) }
 
 expect Card(:beginning, "A tortoise").drop() == 2
 expect Card(:middle, "borrowed the moon without asking").drop() == 5

@@ -1,5 +1,3 @@
-import unicode
-
 test "a word is letters, and may have an apostrophe" {
   expect Word.of(each("A", "yam", "Zanzibar", "chief's", "goats'")) is not none
 }

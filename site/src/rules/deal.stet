@@ -4,10 +4,9 @@
 // (old_addresses.tests). That includes the moves that `is_lively` gets from tactics.stet.
 import random { Rng }
 import ./best_play { cards_held, is_sure_win }
-import ./book { has_wording }
-import ./card { Card, Part }
+import ./card { Card, Part, of_part }
 import ./game { Game, Hands, story_count }
-import ./phrases { Edition, Hero, hero_of }
+import ./phrases { Edition, Hero, hero_of, his_copy }
 import ./stacked { stacked_deal }
 import ./tactics { Mood, best_move, can_force_win }
 
@@ -25,8 +24,6 @@ pub type OwnCards = List<Card> where Part.all.all(part => of_part(it, part).size
 
 // Which deal it is. This is all that an address needs to get the same threads and hands again.
 pub data Deal { edition: Edition, seed: u32, own: OwnCards = [] }
-
-pub fn of_part(cards: [Card], part: Part) -> List<Card> { cards.filter(card => card.part == part) }
 
 // As many of a book's cards as a deal has room for.
 pub fn draw(book: [Card], edit rng: Rng) -> OwnCards {
@@ -74,7 +71,7 @@ fn good_shuffle(deal: Deal, edit rng: Rng) -> Game? {
   }
 
   for _ in 0..most_shuffles {
-    game = shuffle(deal.own, deal.edition, edit rng)
+    game = shuffle(deal, edit rng)
     if is_lively(game) and can_force_win(game) { return game }
   }
 
@@ -104,16 +101,16 @@ fn is_lively(take game: Game) -> Bool {
   game.score(:you) + game.score(:anansi) >= 2
 }
 
-fn shuffle(own: OwnCards, edition: Edition, edit rng: Rng) -> Game {
+fn shuffle(deal: Deal, edit rng: Rng) -> Game {
   claim is_fresh(result)
-  claim has_all(result, own)
+  claim has_all(result, deal.own)
 
   var hands = Hands { yours: [], his: [] }
-  beginnings = pile_of(:beginning, own, edition, edit rng)
+  beginnings = pile_of(:beginning, deal, edit rng)
   share(beginnings, edit hands)
   prove beginnings[..2].has(hands.yours[0])
-  share(pile_of(:middle, own, edition, edit rng), edit hands)
-  share(pile_of(:ending, own, edition, edit rng), edit hands)
+  share(pile_of(:middle, deal, edit rng), edit hands)
+  share(pile_of(:ending, deal, edit rng), edit hands)
 
   lengths = List.filled_by(longest_thread - shortest_thread + 1, i => shortest_thread + i)
   game = Game(rng.sample(lengths, story_count), hands)
@@ -122,13 +119,13 @@ fn shuffle(own: OwnCards, edition: Edition, edit rng: Rng) -> Game {
 }
 
 // Both hands' cards of one part. Yours go in at random places, so that either hand may get them.
-fn pile_of(part: Part, own: OwnCards, edition: Edition, edit rng: Rng) -> List<Card> {
+fn pile_of(part: Part, deal: Deal, edit rng: Rng) -> List<Card> {
   claim result.size == 2 * hand_size(part)
   claim if part == :beginning { result.all(card => card.part == :beginning) }
-  claim every card in own { card.part != part or result.has(card) }
+  claim every card in deal.own { card.part != part or result.has(card) }
 
-  yours = of_part(own, part)
-  var pile = some_of_his(part, 2 * hand_size(part) - yours.size, own, edition, edit rng)
+  yours = of_part(deal.own, part)
+  var pile = some_of_his(part, 2 * hand_size(part) - yours.size, deal, edit rng)
   for i, card in yours {
     invariant every j in 0..i { pile.has(yours[j]) }
 
@@ -138,57 +135,52 @@ fn pile_of(part: Part, own: OwnCards, edition: Edition, edit rng: Rng) -> List<C
   pile
 }
 
-// No two of his beginnings are about one hero. You may have written one of the edition's additions
-// before he did, and yours then stands for his.
-fn some_of_his(
-  part: Part,
-  count: Size,
-  own: OwnCards,
-  edition: Edition,
-  edit rng: Rng,
-) -> List<Card> {
+// No two of his beginnings are about one hero.
+fn some_of_his(part: Part, count: Size, deal: Deal, edit rng: Rng) -> List<Card> {
   require count <= 2 * hand_size(part)
   claim result.size == count
   claim if part == :beginning { result.all(card => card.part == :beginning) }
 
-  spare = added(part, edition).filter(card => not has_wording(own, card))
-  if part == :middle { return rng.sample(phrases.middles + spare, count) }
-  if part == :ending { return rng.sample(phrases.endings + spare, count) }
+  deck = deal.edition.deck()
+  taken = written_first(part, deal)
+  if part == :middle { return rng.sample(without(deck.middles, taken), count) }
+  if part == :ending { return rng.sample(without(deck.endings, taken), count) }
   var beginnings = List<Card>()
-  for hero in rng.sample(spare_heroes(own, edition), count) {
+  for hero in rng.sample(without(Hero.all, taken.filter_map(card => hero_of([card]))), count) {
     invariant every card in beginnings { card.part == :beginning }
 
-    beginnings.append(rng.sample(beginnings_about(hero, edition), 1))
+    beginnings.append(rng.sample(deck.beginnings[Int(hero)], 1))
   }
 
   beginnings
 }
 
-fn added(part: Part, edition: Edition) -> List<Card> { of_part(phrases.additions(edition), part) }
+// His cards of one part that you wrote before he did. Yours stand for them, so he leaves them out.
+fn written_first(part: Part, deal: Deal) -> List<Card> {
+  // So he has enough left, however many editions there are.
+  claim result.size <= 6
 
-// The heroes that have none of his beginnings among your cards.
-fn spare_heroes(own: OwnCards, edition: Edition) -> List<Hero> {
-  claim result.size >= 4
-
-  taken =
-    added(:beginning, edition).filter(card => has_wording(own, card)).map(card => hero_of([card]))
-
-  // Only three beginnings were added, so at least seven of the ten heroes are left.
-  prove added(:beginning, :first).size == 0 and added(:beginning, :second).size == 3
-  var heroes: List<Hero> = Hero.all
-  for i, named in taken {
-    invariant heroes.size >= 10 - i
-
-    if heroes.find_where(hero => named == hero) is some(place) { _ = heroes.remove(place) }
+  // Your beginning may be his middle, or your middle his beginning. Only an ending has an "and".
+  yours = if part == :ending {
+    of_part(deal.own, :ending)
+  } else {
+    of_part(deal.own, :beginning) + of_part(deal.own, :middle)
   }
 
-  heroes
+  of_part(yours.filter_map(card => his_copy(card, deal.edition)), part)
 }
 
-fn beginnings_about(hero: Hero, edition: Edition) -> List<Card> {
-  claim result.size >= 1 and result.all(card => card.part == :beginning)
+fn without<T: Equal + Copy>(items: [T], unwanted: [T]) -> List<T> {
+  claim result.size >= items.size - unwanted.size
 
-  phrases.beginnings(hero) + added(:beginning, edition).filter(card => hero_of([card]) == hero)
+  var left: List<T> = items
+  for i, item in unwanted {
+    invariant left.size >= items.size - i
+
+    if left.find(item) is some(place) { _ = left.remove(place) }
+  }
+
+  left
 }
 
 // Gives each player half of the cards, with the shortest first.

@@ -91,7 +91,7 @@ test "any card of a full book may be drawn, and may go to either hand" {
   edition = each(Edition.all)
   var rng = random.new(0), yours = Set<Card>(), his = Set<Card>()
   for _ in 0..300 {
-    hands = shuffle(draw(book, edit rng), edition, edit rng).hands
+    hands = shuffle(Deal { edition, seed: 0, own: draw(book, edit rng) }, edit rng).hands
     for card in hands.yours { yours.add(card) }
     for card in hands.his { his.add(card) }
   }

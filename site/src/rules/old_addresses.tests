@@ -11,7 +11,7 @@ import ./deal { Deal, draw }
 import ./deal_name
 import ./game { Game }
 import ./history { History }
-import ./phrases { Edition, Hero }
+import ./phrases { Edition }
 import ./samples { numbered, random_book }
 import ./stacked { stacked_deal }
 
@@ -22,7 +22,8 @@ fn listed(cards: [Card]) -> Text {
 }
 
 test "no phrase is reworded, added, removed or moved, or addresses that people have kept would open other games" {
-  piles = Hero.all.map(phrases.beginnings) + [phrases.middles, phrases.endings]
+  deck = Edition.first.deck()
+  piles = deck.beginnings + [deck.middles, deck.endings]
   expect fingerprint(piles.map(pile => listed(pile))) == "b865ff43cad0a9e9"
 }
 

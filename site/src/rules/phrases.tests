@@ -1,24 +1,36 @@
 // These hold each phrase to the shape that keeps every story grammatical.
 import ./card { Part }
-import ./deal { of_part }
 import ./grammar { is_deed, is_subject }
 
 fn every_card() -> List<Card> { all_cards(latest_edition) }
 
-test "a beginning is the subject of the sentence, and names its own hero" {
-  for hero in Hero.all {
-    for card in beginnings(hero) {
-      expect card.words[0][0] is 'A'..='Z' and not card.words.has("and")
-      expect is_subject(card.words)
-      expect hero_of([card]) == hero
-    }
-  }
+test "a beginning is the subject of the sentence" {
+  words = each(of_part(every_card(), :beginning)).words
+  expect words[0][0] is 'A'..='Z' and not words.has("and")
+  expect is_subject(words)
 }
 
-test "the second edition's beginnings are subjects too, about his frog, goat and elephant" {
-  added = of_part(additions(:second), :beginning)
-  expect added.all(card => card.words[0][0] is 'A'..='Z' and is_subject(card.words))
-  expect added.filter_map(card => hero_of([card])) == [:frog, :goat, :elephant]
+fn heroes_added(edition: Edition) -> List<Hero?> {
+  of_part(additions(edition), :beginning).map(card => hero_of([card]))
+}
+
+test "each beginning names its own hero" {
+  expect heroes_added(:first) == Hero.all.flat_map(hero => List.filled(3, some(hero)))
+  expect heroes_added(:second) == [some(:frog), some(:goat), some(:elephant)]
+}
+
+test "a deck has each of its edition's cards, so no beginning is left out for naming nobody" {
+  edition = each(Edition.all)
+  deck = edition.deck()
+  cards = deck.beginnings.flat_map(pile => pile) + deck.middles + deck.endings
+  expect cards.sorted_by(card => card.phrase())
+    == all_cards(edition).sorted_by(card => card.phrase())
+}
+
+test "a phrase is his from the edition that added it, in any part or capitals" {
+  (sneezed, danced) = (Card(:beginning, "SNEEZED"), Card(:beginning, "DANCED"))
+  expect his_copy(sneezed, each(Edition.all)) == Card(:middle, "sneezed")
+  expect his_copy(danced, :first) is none and his_copy(danced, :second) == Card(:middle, "danced")
 }
 
 test "each of the twelve drops one knot for each word" {

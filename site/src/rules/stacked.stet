@@ -3,20 +3,20 @@
 // Only the first thread is long enough for a story. A beginning of one word leaves it three knots
 // up, where none of his cards fits, and one of your endings does.
 import ./best_play { a_best_move, a_sure_win_is_sure, cards_held, is_sure_win, nobody_has_to_slip }
-import ./card { Card }
-import ./deal { OwnCards, has_all, is_fresh, of_part }
+import ./card { Card, of_part }
+import ./deal { OwnCards, has_all, is_fresh }
 import ./game { Game, Hands, Move }
-import ./phrases
+import ./phrases { Edition }
 import ./story { Player }
 
 part proofs/stacked
 
 const one_word_beginnings: List<Card> = [Card(:beginning, "Leopard"), Card(:beginning, "Hornet")]
 const spare_beginnings: List<Card> = [Card(:beginning, "A tortoise"), Card(:beginning, "A yam")]
-const short_middles = four_of(phrases.middles, 1)
-const long_middles = four_of(phrases.middles, 4)
-const short_endings = four_of(phrases.endings, 3)
-const long_endings = four_of(phrases.endings, 4)
+const short_middles = four_of(Edition.first.deck().middles, 1)
+const long_middles = four_of(Edition.first.deck().middles, 4)
+const short_endings = four_of(Edition.first.deck().endings, 3)
+const long_endings = four_of(Edition.first.deck().endings, 4)
 
 fn four_of(pile: [Card], drop: Int) -> List<Card> { pile.filter(card => card.drop() == drop)[..4] }
 
