@@ -2,7 +2,7 @@
 import ./art/spider { Face }
 import ./rules/book { Refusal, book_limit }
 import ./rules/card { Card, longest_word }
-import ./rules/chances { Hint, gives_up_win }
+import ./rules/chances { Hint }
 import ./rules/game { Game, Move }
 import ./rules/phrases { Hero, hero_of }
 import ./rules/story { Misfit, Player, Story }
@@ -127,7 +127,7 @@ pub fn advice(game: Game, hint: Hint) -> Remark {
   tip = "My wife Aso would put {card_on_thread(game.hands.yours[move.card], move.story)}."
   match hint.chances {
     :sure_win => Remark(:startled, "{tip} Whose side is she on?")
-    :possible_win if gives_up_win(game, move) =>
+    :possible_win if hint.gives_up_win =>
       Remark(:thinking, "{tip} That's safest, but it gives up the win.")
     :possible_win => Remark(:sly, "{tip} But you'll only win if I slip.")
     :sure_tie => Remark(:thinking, "{tip} You can't win now, but you can hold me to a tie.")

@@ -1,8 +1,6 @@
-import random
-import ./rules/chances { asos_hint }
+import ./rules/chances { Chances }
 import ./rules/game { Hands }
-import ./rules/samples { beginning, ending, middle, small_hand }
-import ./rules/tactics { best_move }
+import ./rules/samples { beginning, ending, middle }
 
 const first = Move { card: 0, story: 0 }
 
@@ -104,72 +102,17 @@ test "he says that a kept story is over, and that only an ending may land" {
     == "4 words, and 4 knots to go. Very neat, but only an ending may touch the ground."
 }
 
-// How far ahead you end if Anansi plays his best, and if he helps you. This tries every way that
-// the game could go.
-fn final_leads(game: Game) -> (Int, Int) {
-  so_far = game.score(:you) - game.score(:anansi)
-  ends = game.moves().map(move => final_leads(game.after(move)))
-  (forced, helped) = (ends.map(end => end.0), ends.map(end => end.1))
-  sure = if game.turn == :you { forced.max() } else { forced.min() }
-  (sure else so_far, helped.max() else so_far)
+// What he says of your chances, after he has named Aso's move.
+fn outlook(chances: Chances, gives_up_win: Bool) -> Text? {
+  game = Game([10, 20, 21], Hands { yours: [beginning(2)], his: [] })
+  advice(game, Hint { move: first, chances, gives_up_win }).text
+    .strip_prefix("My wife Aso would put “blah blah” on the left thread. ")
 }
 
-fn true_chances(game: Game, move: Move) -> Str {
-  match final_leads(game) {
-    (1..=3, _) => "Whose side is she on?"
-    (_, 1..=3) if final_leads(game.after(move)).1 <= 0 => "That's safest, but it gives up the win."
-    (_, 1..=3) => "But you'll only win if I slip."
-    (0, _) => "You can't win now, but you can hold me to a tie."
-    else => "You can't win now, but you may take a card back."
-  }
-}
-
-test "at every turn, the hint gives the chances that trying every move finds" {
-  set_time_limit(120s)
-  var heard = Set<Text>()
-  for seed in 0..300 {
-    var rng = random.new(seed)
-    var game = Game([6, 7, 9], Hands { yours: small_hand(edit rng), his: small_hand(edit rng) })
-    while rng.choice(game.moves()) is some(move) {
-      if game.turn == :you {
-        truth = true_chances(game, move)
-        hint = Hint { ..asos_hint(game), move }
-        expect advice(game, hint).text.cut_text(" thread. ").1 == truth
-        heard.add(truth)
-      }
-
-      game.play(move)
-    }
-  }
-
-  expect heard.size == 5
-}
-
-// How safe a move is, and then whether you can still win after it.
-fn prospect(game: Game, move: Move) -> (Int, Bool) {
-  (sure, helped) = final_leads(game.after(move))
-  (sure, helped > 0)
-}
-
-test "at every turn, Aso's card is safest, and only gives up the win if all the safest do" {
-  set_time_limit(120s)
-  var wins_saved = 0
-  for seed in 0..300 {
-    var rng = random.new(seed)
-    var game = Game([7, 8, 9], Hands { yours: small_hand(edit rng), his: small_hand(edit rng) })
-    while rng.choice(game.moves()) is some(move) {
-      if game.turn == :you {
-        (hinted, usual) = (asos_hint(game).move, best_move(game, 20) else panic("it's your turn"))
-        expect game.moves().map(other => prospect(game, other)).max() == prospect(game, hinted)
-        if hinted != usual {
-          expect prospect(game, hinted) > prospect(game, usual)
-          wins_saved += 1
-        }
-      }
-
-      game.play(move)
-    }
-  }
-
-  expect wins_saved > 0
+test outlook {
+  :sure_win, false     => "Whose side is she on?"
+  :possible_win, true  => "That's safest, but it gives up the win."
+  :possible_win, false => "But you'll only win if I slip."
+  :sure_tie, false     => "You can't win now, but you can hold me to a tie."
+  :neither, false      => "You can't win now, but you may take a card back."
 }

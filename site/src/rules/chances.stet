@@ -4,7 +4,7 @@ import ./card { Card }
 import ./game { Game, Hands, Move }
 import ./lookahead { lead, to_the_end }
 import ./story { Player }
-import ./tactics { best_move, merit }
+import ./tactics { best_among, best_move }
 
 part proofs/chances
 
@@ -27,7 +27,7 @@ pub fn your_chances(game: Game) -> Chances {
 }
 
 // Whether a win is still possible, and won't be after this move.
-pub fn gives_up_win(game: Game, move: Move) -> Bool {
+fn gives_up_win(game: Game, move: Move) -> Bool {
   require fits_in_memory(game) and game.allows(move)
   claim result == (is_winnable(game) and not is_winnable(game.after(move)))
 
@@ -35,13 +35,15 @@ pub fn gives_up_win(game: Game, move: Move) -> Bool {
   not finds_win(game.after(move), edit dead_ends) and finds_win(game, edit dead_ends)
 }
 
-// The chances come with the move, since finding that no win is left is too slow to do twice.
-pub data Hint { move: Move, chances: Chances }
+// Aso's move, your chances before it, and whether it gives up a win that's still possible. They
+// come together, since finding that no win is left is too slow to do twice.
+pub data Hint { move: Move, chances: Chances, gives_up_win: Bool }
 
 // One of your safest moves, and if there's a choice, one after which you can still win.
 pub fn asos_hint(game: Game) -> Hint {
   require fits_in_memory(game) and game.turn == :you
   claim result.chances == your_chances(game)
+  claim result.gives_up_win == (is_winnable(game) and not is_winnable(game.after(result.move)))
   claim is_safest(game, result.move)
   claim every move: Move {
     if is_safest(game, move) and is_winnable(game.after(move)) {
@@ -62,11 +64,13 @@ pub fn asos_hint(game: Game) -> Hint {
   prove is_safest(game, usual)
   if chances != :possible_win or not gives_up_win(game, usual) {
     proof a_sure_win_is_winnable(game.after(usual))
-    return Hint { move: usual, chances }
+    return Hint { move: usual, chances, gives_up_win: false }
   }
 
-  move = safest_hopes(game).max_by(it => merit(game, :you, it, to_the_end)) else usual
-  Hint { move, chances }
+  match best_among(game, :you, safest_hopes(game), to_the_end) {
+    some(move) => Hint { move, chances, gives_up_win: false }
+    none => Hint { move: usual, chances, gives_up_win: true }
+  }
 }
 
 // The safest moves after which you can still win.

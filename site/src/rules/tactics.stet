@@ -13,8 +13,7 @@ pub table Mood | label: Str  | foresight: Int {
   legendary    | "Legendary" | to_the_end
 }
 
-// The best move for whoever's turn it is. Among moves that win as much, it leaves the most stories
-// able to land, since Anansi would rather hear a story than waste one, and then is the wordiest.
+// The best move for whoever's turn it is.
 pub fn best_move(game: Game, foresight: Int) -> Move? {
   require foresight >= 1
   claim if result is some(move) { game.allows(move) }
@@ -25,23 +24,36 @@ pub fn best_move(game: Game, foresight: Int) -> Move? {
     true_lead(game.after(move), mover, foresight - 1) == true_lead(game, mover, foresight)
   }
 
-  // So the hint never lets a sure win go, and legendary Anansi never gives you one.
+  // So counting to the end never lets your sure win go, and never lets Anansi give you one.
   claim if result is some(move) and foresight >= cards_held(game) {
     is_sure_win(game.after(move)) == is_sure_win(game)
   }
 
   player = try game.turn
-  best = try game.moves().max_by(move => merit(game, player, move, foresight))
+  best = try best_among(game, player, game.moves(), foresight)
   proof no_move_does_better(game, player, foresight, best)
   proof one_move_does_as_well(game, player, foresight)
   prove game.moves().has(a_best_move(game, player, foresight))
   best
 }
 
-pub fn merit(game: Game, player: Player, move: Move, foresight: Int) -> (Int, Int, Int) {
+// Which of these moves of theirs a player likes best.
+pub fn best_among(game: Game, player: Player, moves: [Move], foresight: Int) -> Move? {
+  moves.max_by(move => merit(game, player, move, foresight))
+}
+
+// A later field only breaks a tie. Among moves that win as much, Anansi leaves the most stories
+// able to land, since he would rather hear a story than waste one, and then he's the wordiest.
+data Merit { lead: Int, stories_not_stranded: Int, words: Int }
+Merit is Ordered
+
+fn merit(game: Game, player: Player, move: Move, foresight: Int) -> Merit {
   next = game.after(move)
-  wasted = next.stories.count(story => is_stranded(next, story))
-  (lead(next, player, foresight - 1), -wasted, game.hands.of(player)[move.card].drop())
+  Merit {
+    lead: lead(next, player, foresight - 1),
+    stories_not_stranded: next.stories.count(story => not is_stranded(next, story)),
+    words: game.hands.of(player)[move.card].drop(),
+  }
 }
 
 // Whether a story hangs too low for any ending that either player still holds.
