@@ -5,7 +5,7 @@ import ./hand { LooseCard }
 import ./phrase_book
 import ./play
 import ./preferences
-import ./remarks { Remark }
+import ./remarks { Verdict }
 import ./rules/book { book_limit, sample_tale }
 import ./rules/card { Card, Part }
 import ./rules/phrases { latest_edition }
@@ -19,32 +19,33 @@ table explanation(part: Part) -> Str {
 pub view MyPhrases(on.close) {
   var part = Part.beginning
   var typed = ""
-  var remark: Remark = remarks.invitation
+  var verdict = Verdict.unjudged
+  live remark = remarks.about_verdict(@verdict)
   live cards = phrase_book.book.cards
   live offers = phrase_book.book.offers(play.history.deal.own)
 
-  fn add(chosen: Part, phrase: Str) -> Bool {
+  fn add(chosen: Part, phrase: Str) {
     phrase_book.add(chosen, phrase) catch refusal {
-      @remark = remarks.about_refusal(refusal)
+      @verdict = :refused(refusal)
       Window.scroll_into_view("verdict")
-      return false
+      return
     }
 
-    @remark = remarks.phrase_added
-    true
+    @verdict = :added
   }
 
   fn add_typed() {
     Window.focus("typed")
 
     // The second half of a double click finds the field that the first half emptied.
-    if @typed.is_empty() and @remark == remarks.phrase_added { return }
-    if add(@part, @typed) { @typed = "" }
+    if @typed.is_empty() and @verdict == :added { return }
+    add(@part, @typed)
+    if @verdict == :added { @typed = "" }
   }
 
   fn remove(card: Card) {
     phrase_book.remove(card)
-    @remark = remarks.invitation
+    @verdict = :unjudged
   }
 
   <Dialog class="page book" aria-label="Your phrase book" on.close={on.close()}>
@@ -76,7 +77,7 @@ pub view MyPhrases(on.close) {
           autocomplete="off"
           autofocus
           value={edit @typed}
-          on.input={@remark = remarks.invitation}
+          on.input={@verdict = :unjudged}
         />
         <button class="primary" disabled={phrase_book.is_loading}>"Add"</button>
       </div>
@@ -91,7 +92,7 @@ pub view MyPhrases(on.close) {
     if not phrase_book.is_loading and not @offers.is_empty() {
       <section class="offers" aria-label="From this game" tabindex="-1">
         <h3>"From this game"</h3>
-        <Phrases cards={@offers} verb="Keep" on.choose={_ = add(value.part, value.phrase())}/>
+        <Phrases cards={@offers} verb="Keep" on.choose={add(value.part, value.phrase())}/>
       </section>
     }
     <section class="written" aria-label="In your book" tabindex="-1">

@@ -13,11 +13,12 @@ Written is Json
 live saved = storage.records<Written>("phrases")
 
 pub live is_loading = @saved.is_loading
-pub live book: Book = book_of(@saved.all.values())
+pub live book: Book = salvage(@saved.all.values())
 
 // What's saved may have come from another version, or from two tabs at once, so it's judged again.
-// That goes by the first edition, so that you don't lose a phrase that has since become his.
-fn book_of(records: [Written]) -> Book {
+// That goes by the first edition, so that you don't lose a phrase that has since become his. A
+// record that's refused is skipped, and the rest are kept.
+fn salvage(records: [Written]) -> Book {
   var found = Book()
   for record in records.sorted_by(it => it.added) {
     found.add(record.part, record.phrase, :first) catch _ { continue }
@@ -32,8 +33,11 @@ pub fn add(part: Part, typed: Str) {
   @saved.set(wording(card), Written { added: Clock.now(), part, phrase: card.phrase() })
 }
 
+// A record that this version didn't write may be untidy, or under any key. So this goes by what
+// each one reads as, or a second record of the phrase would take the place of the first.
 pub fn remove(card: Card) {
   for key, record in copy @saved.all {
-    if book_of([record]).has(card) { @saved.remove(key) }
+    saved_card = Book().judge(record.part, record.phrase, :first) catch _ { continue }
+    if wording(saved_card) == wording(card) { @saved.remove(key) }
   }
 }

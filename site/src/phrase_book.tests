@@ -1,8 +1,13 @@
-import test_tabs { css, role, wait }
+import test_tabs { BrowserTab, css, role, wait }
 import ./rules/samples { cards_of }
 import ./visits { add_phrase, book_in, crash, open_address, open_game, three_phrases, write_book }
 
 with test_tabs
+
+// Saves a phrase without Anansi's judging it, as another tab or another version might have.
+fn forge(tab: BrowserTab, key: Str, part: Part, phrase: Str) {
+  tab.store_file("phrases/{key}", json.encode(Written { added: Clock.now(), part, phrase }).bytes)
+}
 
 test "a phrase that you have just written outlasts a crash" {
   tab = open_game()
@@ -46,6 +51,17 @@ test "a saved phrase that can't be read, or breaks a rule, is left out and takes
   expect book_in(tab) == ["My cousin Zoë", "ate Kɔfi's homework"]
 }
 
+test "Remove takes every record of a phrase, however it was saved, and no other" {
+  tab = open_game()
+  write_book(tab, [Card(:middle, "ran"), Card(:middle, "hid")])
+  wait(1ms)
+  forge(tab, "elsewhere", :beginning, " RAN. ")
+  tab.click("My phrases")
+  tab.click("Remove ran")
+  tab.reload()
+  expect book_in(tab) == ["hid"]
+}
+
 test "a 61st phrase is refused, and one that another tab saved at that moment waits for room" {
   set_time_limit(480s)
   tab = open_address("/?deal=own.1.m-hid.end")
@@ -59,10 +75,7 @@ test "a 61st phrase is refused, and one that another tab saved at that moment wa
   expect tab.is_visible(full)
 
   wait(1ms)
-  tab.store_file(
-    "phrases/ran",
-    json.encode(Written { added: Clock.now(), part: :middle, phrase: "ran" }).bytes,
-  )
+  forge(tab, "ran", :middle, "ran")
   expect tab.texts(css(".written .wording")).sorted() == cards.map(card => card.phrase()).sorted()
   tab.click("Remove {cards[0].phrase()}")
   expect tab.is_visible("In your book: 60 of 60") and tab.is_visible("Remove ran")
@@ -70,10 +83,7 @@ test "a 61st phrase is refused, and one that another tab saved at that moment wa
 
 test "a phrase that you wrote before it was his stays in your book and your deals, until it's removed" {
   tab = open_game()
-  tab.store_file(
-    "phrases/danced",
-    json.encode(Written { added: Clock.now(), part: :middle, phrase: "danced" }).bytes,
-  )
+  forge(tab, "danced", :middle, "danced")
   tab.visit("/")
   dealt = tab.texts(css(".phrase"))
   expect book_in(tab) == ["danced"] and dealt.count(phrase => phrase == "danced") == 1
@@ -100,10 +110,7 @@ test "a game's phrase that is now his isn't offered, though a full book still ge
   tab.click("My phrases")
   expect tab.is_visible("From this game") and tab.texts(css(".offers .wording")) == ["My cousin"]
 
-  for card in cards_of(:middle, 60, 2) {
-    record = Written { added: Clock.now(), part: card.part, phrase: card.phrase() }
-    tab.store_file("phrases/{wording(card)}", json.encode(record).bytes)
-  }
+  for card in cards_of(:middle, 60, 2) { forge(tab, wording(card), card.part, card.phrase()) }
 
   expect tab.is_visible("In your book: 60 of 60")
   expect tab.texts(css(".offers .wording")) == ["My cousin"]

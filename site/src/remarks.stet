@@ -148,12 +148,19 @@ pub fn about_misfit(misfit: Misfit, card: Card, story: Story) -> Remark {
   })
 }
 
-pub const invitation =
-  Remark(:sly, "I'll count your words, but I can't judge your grammar. That's up to you.")
+// What came of your last Add or Keep in the phrase book, unless you have typed or removed since.
+pub type Verdict = unjudged | added | refused(Refusal)
 
-pub const phrase_added = Remark(:delighted, "It's in your book. I wish I had thought of it.")
+pub fn about_verdict(verdict: Verdict) -> Remark {
+  match verdict {
+    :unjudged =>
+      Remark(:sly, "I'll count your words, but I can't judge your grammar. That's up to you.")
+    :added => Remark(:delighted, "It's in your book. I wish I had thought of it.")
+    :refused(refusal) => about_refusal(refusal)
+  }
+}
 
-pub fn about_refusal(refusal: Refusal) -> Remark {
+fn about_refusal(refusal: Refusal) -> Remark {
   Remark(:thinking, match refusal {
     :bad_word(word) => "I can't count “{word}”. A word is a letter, then letters and apostrophes, {longest_word} characters at most."
     :wrong_length(words) =>

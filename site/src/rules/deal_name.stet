@@ -33,16 +33,17 @@ pub fn read(name: Str) -> Deal? {
   edition = try Edition.all.first_where(it => first_word(it) == word)
   (number, listed) = (try rest).cut('.')
   seed = try u32.of(try number.to_int())
-  book = if listed is some(fields) { try book_of(fields) } else { Book() }
-  deal = Deal { edition, seed, own: try OwnCards.of(book.cards) }
+  own: OwnCards = if listed is some(fields) { try read_own_cards(fields) } else { [] }
+  deal = Deal { edition, seed, own }
 
   // A book tidies what it's given, but nobody could have been dealt a phrase that needed it.
   if write(deal) == name { deal } else { none }
 }
 
 // Phrases that are sent have to keep the same rules as those that are typed, but may have been
-// written as early as the first edition.
-fn book_of(listed: Str) -> Book? {
+// written as early as the first edition. If one is refused they all are, since the rest would deal
+// some other game.
+fn read_own_cards(listed: Str) -> OwnCards? {
   var book = Book()
   for field in listed.split('.') {
     (letter, words) = field.cut('-')
@@ -50,5 +51,5 @@ fn book_of(listed: Str) -> Book? {
     book.add(part, (try words).replace("-", " "), :first) catch _ { return none }
   }
 
-  book
+  OwnCards.of(book.cards)
 }
