@@ -73,14 +73,16 @@ button.primary { min-height: 40px; padding-inline: 1.3rem; font-size: 1rem }
 
 /* A dialog is a page of a storybook, with a strip of kente along its top. */
 dialog.page {
+  --kente-height: 14px;
+  --page-top: 2.4rem;
   width: min(42rem, 100vw - 1.5rem);
   max-width: none;
-  padding: 2.4rem clamp(1rem, 4vw, 2.2rem) 1.5rem;
+  padding: var(--page-top) clamp(1rem, 4vw, 2.2rem) 1.5rem;
   border: 3px solid var(--ink);
   border-radius: var(--hand-cut);
   background:
     repeating-linear-gradient(90deg, var(--gold) 0 22px, var(--ink) 0 26px, #2f8f46 0 48px, var(--ink) 0 52px, #d8402f 0 74px, var(--ink) 0 78px)
-    top / 100% 14px no-repeat local var(--sheet);
+    top / 100% var(--kente-height) no-repeat local var(--sheet);
   color: var(--ink);
 }
 

@@ -1,5 +1,5 @@
 /* Only the article scrolls, under the strip of kente, so the button always shows and covers nothing. */
-dialog.telling[open] { display: flex; flex-direction: column; gap: .5rem; padding-top: 14px }
+dialog.telling[open] { display: flex; flex-direction: column; gap: .5rem; padding-top: var(--kente-height) }
 button { align-self: center; margin: 0 }
 
 article {
@@ -7,7 +7,7 @@ article {
   justify-items: center;
   gap: .75rem;
   margin: 0;
-  padding-block: calc(2.4rem - 14px) .25rem;
+  padding-block: calc(var(--page-top) - var(--kente-height)) .25rem;
   overflow-y: auto;
   scroll-padding: .25rem;
   text-align: center;
