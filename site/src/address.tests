@@ -1,7 +1,7 @@
 import random
 import test_tabs { becomes_true, css, wait }
 import ./remarks { greeting }
-import ./rules/samples { numbered }
+import ./rules/samples { numbered, played_out }
 import ./visits { open_address, open_game, put, said, scores, tallies, told }
 
 with test_tabs
@@ -63,8 +63,7 @@ test "he says when he couldn't read the deal" {
 test "however a game's moves are damaged, he says so just when he has dropped some" {
   set_time_limit(120s)
   var rng = random.new(each(0..4))
-  var history = History(numbered(rng.below(100_000)))
-  while rng.choice(history.game.moves()) is some(move) { history.play(move) }
+  history = played_out(History(numbered(rng.below(100_000))), edit rng)
   whole = history.notation()
   tab = open_game()
   for junk in [

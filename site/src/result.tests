@@ -1,7 +1,7 @@
 import random
 import test_tabs { becomes_true, css, wait }
 import ./rules/history { History }
-import ./rules/samples { numbered }
+import ./rules/samples { numbered, random_turns }
 import ./rules/tactics { can_force_win }
 import ./visits { lose, open_address, open_game, said, scores, take_turns, tallies, turn_for, win }
 
@@ -58,11 +58,8 @@ test "in any game that isn't won, the result gives the whole move that let the w
   for deal in 0..12 {
     var history = History(numbered(deal)), rng = random.new(deal)
     var last_sure_turn: (Text, Text) = ("", "")
-    while rng.choice(history.game.moves()) is some(move) {
-      if history.game.turn == :you and can_force_win(history.game) {
-        last_sure_turn = turn_for(history.game, move)
-      }
-
+    for (game, move) in random_turns(history.game, edit rng) {
+      if game.turn == :you and can_force_win(game) { last_sure_turn = turn_for(game, move) }
       history.play(move)
     }
 

@@ -4,6 +4,7 @@ import ./rules/card { Card, Part }
 import ./rules/deal { Deal, OwnCards }
 import ./rules/deal_name
 import ./rules/history { History }
+import ./rules/samples { random_turns }
 import ./visits { open_address, open_game, put, scores, screens, take_turn, tallies, turn_for }
 
 with test_tabs
@@ -150,10 +151,10 @@ fn before_longest_tale(own: OwnCards) -> (Text, Text, Text) {
   name = deal_name.write(dealt.deal).percent_encode()
   for _ in 0..100 {
     var history = copy dealt
-    while rng.choice(history.game.moves()) is some(move) {
-      story = history.game.after(move).stories[move.story]
+    for (game, move) in random_turns(dealt.game, edit rng) {
+      story = game.after(move).stories[move.story]
       if story.keeper == :you and story.tale().size > longest {
-        (phrase, side) = turn_for(history.game, move)
+        (phrase, side) = turn_for(game, move)
         longest = story.tale().size
         found = ("/?deal={name}&moves={history.notation()}", phrase, side)
       }

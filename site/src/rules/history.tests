@@ -1,11 +1,10 @@
 import random
-import ./samples { numbered }
+import ./samples { numbered, played_out }
 
 test "any game can be written down and replayed" {
   seed = each(0..6)
   var rng = random.new(seed)
-  var history = History(numbered(seed))
-  while rng.choice(history.game.moves()) is some(move) { history.play(move) }
+  history = played_out(History(numbered(seed)), edit rng)
   expect History.replay(numbered(seed), history.notation()) == history
 }
 
@@ -33,8 +32,7 @@ test "taking back returns your last card, and his reply if he has made one" {
 test "however a game is thrown away, there's a turn of yours to win it from" {
   seed = each(0..12)
   var rng = random.new(seed)
-  var history = History(numbered(seed))
-  while rng.choice(history.game.moves()) is some(move) { history.play(move) }
+  var history = played_out(History(numbered(seed)), edit rng)
   expect (history.slipped_move() is none) == (history.game.leader() == :you)
   if history.game.leader() != :you {
     history.return_to_slip()

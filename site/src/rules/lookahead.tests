@@ -1,6 +1,6 @@
 import random
 import ./game { Hands }
-import ./samples { beginning, ending, middle, small_hand }
+import ./samples { beginning, ending, middle, random_turns, small_hand }
 
 // Tries every move of the real game, with no pruning, packing or memory.
 fn plain_lead(game: Game, player: Player, turns: Int) -> Int {
@@ -17,9 +17,8 @@ test "the quick search agrees with trying every move" {
     expect lead(game, :you, turns) == plain_lead(game, :you, turns)
   }
 
-  var later = copy game
-  while rng.choice(later.moves()) is some(move) {
-    later.play(move)
+  for (before, move) in random_turns(game, edit rng) {
+    later = before.after(move)
     expect lead(later, :anansi, to_the_end) == plain_lead(later, :anansi, to_the_end)
   }
 }

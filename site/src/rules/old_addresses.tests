@@ -12,7 +12,7 @@ import ./deal_name
 import ./game { Game }
 import ./history { History }
 import ./phrases { Edition }
-import ./samples { numbered, random_book }
+import ./samples { numbered, played_out, random_book }
 import ./stacked { stacked_deal }
 
 fn fingerprint(lines: [Text]) -> Text { codec.hex(sha256.sha256(lines.join("\n"))[..8]) }
@@ -48,7 +48,7 @@ fn fingerprint_of_deals(seeds: [Int]) -> Text {
   for seed in seeds {
     var history = History(numbered(seed)), rng = random.new(seed)
     lines.push(described(history.game))
-    while rng.choice(history.game.moves()) is some(move) { history.play(move) }
+    history = played_out(history, edit rng)
     lines.push("{history.notation()} leads to {described(history.game)}")
   }
 
@@ -76,7 +76,7 @@ test "deals with a player's phrases never change, or addresses that people have 
     name = random_name(:first, edit rng)
     var history = opened(name)
     lines.push("{name} opens {described(history.game)}")
-    while rng.choice(history.game.moves()) is some(move) { history.play(move) }
+    history = played_out(history, edit rng)
     lines.push("{history.notation()} leads to {described(history.game)}")
   }
 

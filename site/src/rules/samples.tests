@@ -1,7 +1,10 @@
-// Cards, books and deals that the tests share.
+// Cards, books and games that the tests share. The fingerprints in old_addresses.tests depend on
+// how `random_book` and `random_turns` use their random numbers.
 import random { Rng }
 import ./card { Card, Part }
 import ./deal { Deal }
+import ./game { Game, Move }
+import ./history { History }
 
 // These cards are for tests in which only the number of words matters.
 fn blah(part: Part, words: Size) -> Card { Card(part, "blah ".repeat(words).trim()) }
@@ -49,3 +52,19 @@ pub fn random_book(edit rng: Rng) -> List<Card> {
 
 // The deal at an address such as "/?deal=77".
 pub fn numbered(seed: Int) -> Deal { Deal { edition: :first, seed: u32(seed) } }
+
+// Both players play random cards until the game ends. This gives each move, with the game before it.
+pub fn random_turns(take game: Game, edit rng: Rng) -> List<(Game, Move)> {
+  var turns = List<(Game, Move)>()
+  while rng.choice(game.moves()) is some(move) {
+    turns.push((game, move))
+    game.play(move)
+  }
+
+  turns
+}
+
+pub fn played_out(take history: History, edit rng: Rng) -> History {
+  for (_, move) in random_turns(history.game, edit rng) { history.play(move) }
+  history
+}
