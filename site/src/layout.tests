@@ -1,10 +1,10 @@
 import test_tabs { BrowserTab, css, wait }
 import ./rules/card { Card }
 import ./rules/deal { Deal }
-import ./rules/deal_name
 import ./rules/history { History }
 import ./rules/samples { numbered }
-import ./visits { open_address, open_game, put, said, screens, told }
+import ./screens { Screen, is_between_sides, is_within, open_on, screens, visit_on, window }
+import ./visits { address_of, open_address, open_game, put, said, told }
 
 with test_tabs
 
@@ -46,10 +46,8 @@ test "on a phone, you can see why a card was refused" {
 
 test "on a small screen, his answer is in view after any press that doesn't play a card" {
   set_time_limit(120s)
-  (width, height) = each((320, 480), (844, 340))
-  tab = open_game()
-  tab.resize(width, height)
-  tab.visit("/?deal=2&moves=0c2c")
+  screen = each((320, 480), (844, 340))
+  tab = open_on(screen, "/?deal=2&moves=0c2c")
   his_card = css(".phrase", text: "took a bow and fell over")
   presses: List<Text> = [
     "Left story", his_card, "shrugged and sprouted", "Center story", "Right story",
@@ -66,8 +64,7 @@ test "on a small screen, his answer is in view after any press that doesn't play
     tab.click(target)
     if said(tab) == earlier { continue }
     answers += 1
-    remark = tab.bounding_box(css(".remark"))
-    expect 0.0 <= remark.y <= F64(height) - remark.height
+    expect is_within(tab.bounding_box(css(".remark")), window(screen))
   }
 
   // He says nothing when a card is only picked up.
@@ -85,9 +82,7 @@ test "a tap on his card doesn't press whatever then scrolls under your finger" {
 }
 
 test "a long word on the right thread doesn't run off a phone" {
-  tab = open_game()
-  tab.resize(320, 568)
-  tab.visit("/?deal=80&moves=1c")
+  tab = open_on((320, 568), "/?deal=80&moves=1c")
   word = tab.bounding_box(css(".word", text: "Grandmother"))
   expect word.x + word.width <= 320.0
 }
@@ -102,22 +97,25 @@ fn long_winded_game(deal: Int) -> Text {
     history.play(longest else panic("whoever has the turn has a move"))
   }
 
-  "/?deal={deal}&moves={history.notation()}"
+  address_of(history.deal, moves: history.notation())
+}
+
+fn expect_words_beside_threads(tab: BrowserTab) {
+  for place, thread in tab.bounding_boxes(css(".thread")) {
+    for word in tab.bounding_boxes(css("#thread-{place} .word")) {
+      // The narrowest margin beside the threads is 4 pixels.
+      expect word.x + word.width <= thread.x + thread.width + 4.0
+    }
+  }
 }
 
 // Deal 80 has the two widest words that there are.
 test "every word stays beside its own thread, at any size" {
   set_time_limit(120s)
-  tab = open_game()
-  tab.visit(long_winded_game(each(80, 0, 1, 2)))
+  tab = open_address(long_winded_game(each(80, 0, 1, 2)))
   for (width, height) in screens {
     tab.resize(width, height)
-    for place, thread in tab.bounding_boxes(css(".thread")) {
-      for word in tab.bounding_boxes(css("#thread-{place} .word")) {
-        // The narrowest margin beside the threads is 4 pixels.
-        expect word.x + word.width <= thread.x + thread.width + 4.0
-      }
-    }
+    expect_words_beside_threads(tab)
   }
 }
 
@@ -147,7 +145,7 @@ test "at any size, each mark and number on a thread is on the screen and clear o
     words = tab.bounding_boxes(css(".word"))
     marks = tab.bounding_boxes(css(".knot .flag, .knot .height"))
     for i, mark in marks {
-      expect 0.0 <= mark.x <= F64(width) - mark.width
+      expect is_between_sides(mark, window((width, height)))
       expect not (words + marks[..i]).any(other => other.overlaps(mark))
     }
   }
@@ -156,23 +154,20 @@ test "at any size, each mark and number on a thread is on the screen and clear o
 const playing_parts = ".hand.you .phrase-card, .basket, .tally"
 
 // Scrolls down to your hand first.
-fn fits_after_one_scroll(tab: BrowserTab, width: Int, height: Int) -> Bool {
+fn fits_after_one_scroll(tab: BrowserTab, screen: Screen) -> Bool {
   tab.scroll_by(css(".bubble"), 0.0, tab.bounding_box(css(".hand.you")).y)
-  fits(tab, width, height)
+  fits(tab, screen)
 }
 
 // Whether all of your hand, the threads and his drops are on the screen.
-fn fits(tab: BrowserTab, width: Int, height: Int) -> Bool {
-  tab.bounding_boxes(css("{playing_parts}, .his-drops"))
-    .all(box => 0.0 <= box.x <= F64(width) - box.width and 0.0 <= box.y <= F64(height) - box.height)
+fn fits(tab: BrowserTab, screen: Screen) -> Bool {
+  tab.bounding_boxes(css("{playing_parts}, .his-drops")).all(box => is_within(box, window(screen)))
 }
 
 test "on a phone held sideways, a card can be played after one scroll" {
-  (width, height) = each((844, 390), (667, 375))
-  tab = open_game()
-  tab.resize(width, height)
-  tab.visit("/?deal=77")
-  expect tab.count(css(playing_parts)) == 16 and fits_after_one_scroll(tab, width, height)
+  screen = each((844, 390), (667, 375))
+  tab = open_on(screen, "/?deal=77")
+  expect tab.count(css(playing_parts)) == 16 and fits_after_one_scroll(tab, screen)
   top = tab.bounding_box(css(".threads")).y
   tab.tap("Professor Crocodile")
   tab.tap("Center story")
@@ -187,10 +182,9 @@ test "on any phone held sideways, your whole hand and the threads fit, and can b
   set_time_limit(120s)
   deal = each("45858", "50995", "87350", "v2.69574.end", "v2.74751.end", "v2.79380.end")
   tab = open_game()
-  for (width, height) in [(640, 360), (667, 375), (740, 360), (844, 340), (844, 390), (932, 380)] {
-    tab.resize(width, height)
-    tab.visit("/?deal={deal}")
-    expect fits_after_one_scroll(tab, width, height)
+  for screen in [(640, 360), (667, 375), (740, 360), (844, 340), (844, 390), (932, 380)] {
+    visit_on(tab, screen, "/?deal={deal}")
+    expect fits_after_one_scroll(tab, screen)
     parts = tab.bounding_boxes(css(playing_parts))
     for i, part in parts { expect not parts[..i].any(other => other.overlaps(part)) }
     expect not tab.overflows_horizontally(css("html, .phrase-card"))
@@ -217,16 +211,11 @@ test "no line of his prompt starts with a comma or a full stop" {
 test "on a phone, either way up, one screenful has the threads, your cards and his drops" {
   set_time_limit(120s)
   tab = open_game()
-  for (width, height) in [(375, 667), (390, 844), (667, 375)] {
-    tab.resize(width, height)
-    tab.visit("/?deal=77&moves=1c1a0b3a")
+  for screen in [(375, 667), (390, 844), (667, 375)] {
+    visit_on(tab, screen, "/?deal=77&moves=1c1a0b3a")
     expect tab.count(css(".hand.you .phrase-card")) == 8
     expect tab.texts(css(".his-drops")) == ["He holds beginning 3 middles 1 1 5 endings 3 5 5 7"]
-    expect if width > height {
-      fits_after_one_scroll(tab, width, height)
-    } else {
-      fits(tab, width, height)
-    }
+    expect if screen.0 > screen.1 { fits_after_one_scroll(tab, screen) } else { fits(tab, screen) }
   }
 }
 
@@ -239,7 +228,7 @@ test "his drops fit on any screen that his hand isn't beside the threads on, and
     expect tab.is_visible(css(".his-drops")) == is_small
     if is_small {
       line = tab.bounding_box(css(".his-drops"))
-      expect 0.0 <= line.x <= F64(width) - line.width
+      expect is_between_sides(line, window((width, height)))
       expect not tab.bounding_boxes(css("{playing_parts}, .bubble")).any(box => box.overlaps(line))
     }
   }
@@ -253,30 +242,21 @@ const widest_cards: List<Card> = [
 ]
 
 // A deal of those cards, in which Aso would start with the first.
-fn widest_deal() -> Text {
-  "/?deal={deal_name.write(Deal { edition: :first, seed: 0, own: widest_cards }).percent_encode()}"
-}
+const widest_deal = Deal { edition: :first, seed: 0, own: widest_cards }
 
 test "a word of 14 characters is neither clipped nor split, on its card or on a thread" {
   set_time_limit(120s)
-  tab = open_address(widest_deal())
+  tab = open_address(address_of(widest_deal))
   tab.click(widest_cards[0].phrase())
   for (width, height) in [(375, 667), (320, 568), (667, 375), (768, 1024), (1280, 800)] {
     tab.resize(width, height)
     cards = tab.bounding_boxes(css(".phrase-card"))
     for word in tab.bounding_boxes(css(".phrase span")) {
-      expect cards.any(
-        card => card.overlaps(word) and card.x <= word.x <= card.x + card.width - word.width
-      )
+      expect cards.any(card => card.overlaps(word) and is_between_sides(word, card))
       expect word.height < if width < 700 { 18.0 } else { 26.0 }
     }
 
-    for place, thread in tab.bounding_boxes(css(".thread")) {
-      for word in tab.bounding_boxes(css("#thread-{place} .word")) {
-        expect word.x + word.width <= thread.x + thread.width + 4.0
-      }
-    }
-
+    expect_words_beside_threads(tab)
     expect not tab.overflows_horizontally(css("html, .phrase-card, .word"))
   }
 }
@@ -284,7 +264,7 @@ test "a word of 14 characters is neither clipped nor split, on its card or on a 
 test "a hint about the longest card is on the screen, and covers nothing" {
   set_time_limit(120s)
   (width, height, below) = each((375, 667, ".his-drops"), (1024, 768, ".threads"))
-  tab = open_address(widest_deal())
+  tab = open_address(address_of(widest_deal))
   tab.resize(width, height)
   tab.click("Hint")
   expect said(tab).contains(widest_cards[0].phrase())

@@ -2,12 +2,11 @@
 import test_tabs { BrowserTab, css, open_tab, wait }
 import ./rules/card { Card, Part }
 import ./rules/deal { Deal }
-import ./rules/deal_name
 import ./rules/phrases { latest_edition }
 import ./rules/samples { cards_of }
 import ./visits {
-  book_in, follow_hints, open_address, game_in, open_game, said, take_turn, tallies, three_phrases,
-  told, write_book,
+  address_of, book_in, follow_hints, open_address, game_in, open_game, said, take_turn, tallies,
+  three_phrases, told, write_book,
 }
 
 with test_tabs
@@ -151,7 +150,7 @@ test "a friend gets the same game, and is offered its phrases" {
 
 test "a stranger rides on the thread, in the tale and in the storybook" {
   deal = Deal { edition: :first, seed: 25, own: three_phrases }
-  tab = open_address("/?deal={deal_name.write(deal).percent_encode()}&moves=0b1a0c3c2c1a")
+  tab = open_address(address_of(deal, moves: "0b1a0c3c2c1a"))
   expect tab.attribute(css("#thread-2 .hero"), "data-hero") == "stranger"
   take_turn(tab, "yawned and became king", "Right")
   tale = "My cousin Zoë rode a porcupine to market, argued with an echo, yawned and became king."

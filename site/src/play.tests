@@ -2,13 +2,10 @@ import random
 import test_tabs { BrowserTab, css, wait }
 import ./referee { Referee, read_hands }
 import ./rules/deal { Deal, draw }
-import ./rules/deal_name
 import ./rules/samples { random_book }
-import ./visits { open_game, scores, take_turn, tallies, told }
+import ./visits { address_of, open_game, scores, sides, take_turn, tallies, told }
 
 with test_tabs
-
-const sides = ["Left", "Center", "Right"]
 
 fn written_moves(tab: BrowserTab) -> Text { tab.address().cut_text("&moves=").1 else "" }
 
@@ -63,7 +60,7 @@ test "a referee agrees with the page for a whole game, with mistakes, Take back 
   if number >= 12 {
     own = if number < 16 { draw(random_book(edit rng), edit rng) } else { [] }
     deal = Deal { edition: if number < 15 { :first } else { :second }, seed: u32(number), own }
-    tab.visit("/?deal={deal_name.write(deal).percent_encode()}")
+    tab.visit(address_of(deal))
   }
 
   tab.type("Anansi's mood", "{["Sleepy", "Crafty", "Legendary"][number % 3]} Anansi")

@@ -3,7 +3,9 @@ import test_tabs { becomes_true, css, wait }
 import ./rules/history { History }
 import ./rules/samples { numbered, random_turns }
 import ./rules/tactics { can_force_win }
-import ./visits { lose, open_address, open_game, said, scores, take_turns, tallies, turn_for, win }
+import ./visits {
+  address_of, lose, open_address, open_game, said, scores, take_turns, tallies, turn_for, win,
+}
 
 with test_tabs
 
@@ -64,7 +66,7 @@ test "in any game that isn't won, the result gives the whole move that let the w
     }
 
     if history.game.leader() == :you { continue }
-    tab.visit("/?deal={deal}&moves={history.notation()}")
+    tab.visit(address_of(history.deal, moves: history.notation()))
     wait(30s)
     (phrase, side) = last_sure_turn
     expect tab.texts(css(".slip"))

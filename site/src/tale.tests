@@ -1,11 +1,11 @@
 import random
-import test_tabs { BoundingBox, BrowserTab, becomes_true, css, wait }
+import test_tabs { BrowserTab, becomes_true, css, wait }
 import ./rules/card { Card, Part }
 import ./rules/deal { Deal, OwnCards }
-import ./rules/deal_name
 import ./rules/history { History }
 import ./rules/samples { random_turns }
-import ./visits { open_address, open_game, put, scores, screens, take_turn, tallies, turn_for }
+import ./screens { Screen, is_within, open_on, screens, window }
+import ./visits { address_of, open_address, open_game, put, scores, take_turn, tallies, turn_for }
 
 with test_tabs
 
@@ -55,22 +55,9 @@ test "a key that was meant for your next card doesn't close his tale" {
 
 const phones = [(667, 375), (844, 390), (932, 430), (375, 667)]
 
-fn open_on(screen: (Int, Int), address: Str) -> BrowserTab {
-  tab = open_game()
-  tab.resize(screen.0, screen.1)
-  tab.visit(address)
-  tab
-}
-
-fn is_within(inner: BoundingBox, outer: BoundingBox) -> Bool {
-  outer.x <= inner.x <= outer.x + outer.width - inner.width
-    and outer.y <= inner.y <= outer.y + outer.height - inner.height
-}
-
-fn shows_button(tab: BrowserTab, screen: (Int, Int), label: Str) -> Bool {
-  window = BoundingBox { x: 0.0, y: 0.0, width: F64(screen.0), height: F64(screen.1) }
+fn shows_button(tab: BrowserTab, screen: Screen, label: Str) -> Bool {
   page = tab.bounding_box(css("dialog"))
-  is_within(tab.bounding_box(label), page) and is_within(page, window)
+  is_within(tab.bounding_box(label), page) and is_within(page, window(screen))
 }
 
 // For each piece of the tale's writing, whether it's wholly in sight and clear of the button.
@@ -148,7 +135,6 @@ fn before_longest_tale(own: OwnCards) -> (Text, Text, Text) {
   var rng = random.new(1), longest = 0
   var found: (Text, Text, Text) = ("", "", "")
   dealt = History(Deal { edition: :second, seed: 3, own })
-  name = deal_name.write(dealt.deal).percent_encode()
   for _ in 0..100 {
     var history = copy dealt
     for (game, move) in random_turns(dealt.game, edit rng) {
@@ -156,7 +142,7 @@ fn before_longest_tale(own: OwnCards) -> (Text, Text, Text) {
       if story.keeper == :you and story.tale().size > longest {
         (phrase, side) = turn_for(game, move)
         longest = story.tale().size
-        found = ("/?deal={name}&moves={history.notation()}", phrase, side)
+        found = (address_of(history.deal, moves: history.notation()), phrase, side)
       }
 
       history.play(move)

@@ -1,16 +1,16 @@
-// Steps that the page tests share. They play deal 2, whose threads have 13, 17 and 15 knots.
+// Steps that the page tests share. Those about a screen's size are in screens.tests.
 import test_tabs { BrowserTab, css, open_tab, wait }
 import ./rules/card { Card }
+import ./rules/deal { Deal }
 import ./rules/deal_name
 import ./rules/game { Game, Move }
 import ./rules/history { History }
 
-pub const screens = [
-  (320, 568), (360, 780), (561, 1200), (768, 1024), (861, 600), (861, 1100), (1024, 768),
-  (1280, 800), (1920, 1080), (568, 320), (667, 375), (844, 390), (932, 430),
-]
+// The threads, as their buttons name them.
+pub const sides: List<Text> = ["Left", "Center", "Right"]
 
-// Sound would move a test to a real browser, where it takes ten times as long.
+// Deal 2 has threads of 13, 17 and 15 knots. Sound would move a test to a real browser, where it
+// takes ten times as long.
 pub fn open_game(deal: Int = 2) -> BrowserTab {
   tab = open_tab("/?deal={deal}")
   if tab.is_visible("Turn sound off") { tab.click("Turn sound off") }
@@ -28,6 +28,10 @@ pub fn put(tab: BrowserTab, phrase: Str, story: Str) {
   tab.click("{story} story")
 }
 
+pub fn address_of(deal: Deal, moves: Str = "") -> Text {
+  "/?deal={deal_name.write(deal).percent_encode()}&moves={moves}"
+}
+
 // The game as the tab's address has it.
 pub fn game_in(tab: BrowserTab) -> Game {
   (start, moves) = tab.address().cut_text("&moves=")
@@ -38,7 +42,7 @@ pub fn game_in(tab: BrowserTab) -> Game {
 
 // A move of yours, as the card and the thread to press.
 pub fn turn_for(game: Game, move: Move) -> (Text, Text) {
-  (game.hands.yours[move.card].phrase(), ["Left", "Center", "Right"][move.story])
+  (game.hands.yours[move.card].phrase(), sides[move.story])
 }
 
 // Plays a card, and waits for whatever Anansi does next.
@@ -76,9 +80,7 @@ pub fn follow_hints(tab: BrowserTab) {
     } else {
       tab.click("Hint")
       expect said(tab).contains("“{tab.texts(css("[aria-pressed=true] .phrase"))[0]}”")
-      side = ["Left", "Center", "Right"].first_where(
-        it => said(tab).contains("{it.lower_ascii()} thread")
-      )
+      side = sides.first_where(it => said(tab).contains("{it.lower_ascii()} thread"))
       tab.click("{side else "No"} story")
     }
 
@@ -86,6 +88,7 @@ pub fn follow_hints(tab: BrowserTab) {
   }
 }
 
+// These two play deal 2 from its start, against Crafty Anansi.
 pub fn win(tab: BrowserTab) {
   take_turns(tab, [
     ("An impatient tortoise", "Left"),
