@@ -1,12 +1,12 @@
 import random
-import test_tabs { becomes_true, css, wait }
+import test_tabs { becomes_true, css, open_tab, wait }
 import ./remarks { greeting }
 import ./rules/samples { numbered, played_out }
 import ./visits { open_address, open_game, put, said, scores, tallies, told }
 
 with test_tabs
 
-const untouched = "There you are! I haven't touched a thing."
+const welcome_back = "There you are! I haven't touched a thing."
 const blew_away = "Part of that address blew away, so here is as much as I could read."
 const unreadable = "I couldn't read that address, so here is a fresh deal."
 
@@ -28,16 +28,31 @@ test "a reload returns a card that's still being counted" {
   expect said(tab).starts_with("Akwaaba, welcome!")
 }
 
+test "a reload in the middle of Anansi's turn loses nothing" {
+  tab = open_game()
+  put(tab, "Auntie Python", "Right")
+  wait(2s)
+  tab.reload()
+  wait(30s)
+  expect told(tab, 2) == "Auntie Python fell into the fufu,"
+  expect tab.address() == "/?deal=2&moves=0c2c"
+}
+
 test "a reload closes his tale, and leaves him the story" {
   set_time_limit(120s)
   tab = open_address("/?deal=v2.172.end&moves=0a5a0b1c3a")
   expect becomes_true(30s, () => tab.is_visible(css("#tale")))
   tab.reload()
-  expect not tab.is_visible(css("#tale")) and said(tab) == untouched
+  expect not tab.is_visible(css("#tale")) and said(tab) == welcome_back
   expect tallies(tab) == ["Anansi's", "12 knots to go", "12 knots to go"]
   expect scores(tab) == ["0 stories kept", "1 story kept"]
   tab.click("Storybook")
   expect tab.is_visible(css(".blank"))
+}
+
+test "a mangled address still gives a game" {
+  tab = open_tab(each("/", "/?deal=-1", "/?deal=soup&moves=0a", "/?deal=2&moves=9z"))
+  expect tab.count(css(".phrase")) == 20
 }
 
 test "he says when an address has lost moves, and a reload finds it whole" {
@@ -45,7 +60,7 @@ test "he says when an address has lost moves, and a reload finds it whole" {
   expect tallies(tab) == ["13 knots to go", "14 knots to go", "8 knots to go"]
   expect said(tab) == blew_away
   tab.reload()
-  expect said(tab) == untouched
+  expect said(tab) == welcome_back
 }
 
 test "he says so even if no move is left" {
@@ -92,8 +107,8 @@ test "he opens by saying how much of the address he could follow" {
     ("/?moves=1c1a", greeting.text[..]),
     ("/?deal=77", greeting.text[..]),
     ("/?deal=4294967295&moves=", greeting.text[..]),
-    ("/?deal=77&moves=1c1a", untouched),
-    ("/?moves=%31c1a&deal=077&from=chat#top", untouched),
+    ("/?deal=77&moves=1c1a", welcome_back),
+    ("/?moves=%31c1a&deal=077&from=chat#top", welcome_back),
     ("/?deal=77&moves=&moves=1c1a", blew_away),
     ("/?deal=77&deal=78", blew_away),
   ] {

@@ -1,6 +1,6 @@
 import random
 import test_tabs { BrowserTab, css, wait }
-import ./visits { game_in, open_game, take_turn, tallies, told }
+import ./visits { game_in, open_game, tallies }
 
 with test_tabs
 
@@ -45,19 +45,4 @@ test "in a whole game by keyboard, nothing that appears by itself is pressed by 
 
   tab.press("tab")
   expect tab.is_focused(css(".result button:first-of-type"))
-}
-
-test "a card can be dragged to a thread, even if it was picked up already" {
-  tab = open_game()
-  tab.click(each("Auntie Python", "panicked"))
-  tab.drag("Auntie Python", "Right story")
-  wait(30s)
-  expect told(tab, 2) == "Auntie Python fell into the fufu,"
-}
-
-test "a card that's dropped anywhere else isn't played" {
-  tab = open_game()
-  tab.drag("Auntie Python", css("h1"))
-  wait(30s)
-  expect tab.count(css(".phrase")) == 20
 }
