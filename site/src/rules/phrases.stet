@@ -6,10 +6,12 @@
 //
 // No phrase has a pronoun for the character, so none can disagree with a beginning.
 //
-// Addresses that people have kept draw from these lists, so an edition's words and their order are
-// fixed for good, and so are the heroes and theirs (old_addresses.tests). New phrases need a new
-// edition: add its case at the end of Edition, write its Batch, and make it `latest_edition`. The
-// compiler then asks for its row in `batch_of`, and for its word in an address (deal_name.stet).
+// Addresses that people have kept draw from these lists, so nothing in Hero or in a Batch may ever
+// be added, reworded, removed or moved (old_addresses.tests).
+//
+// New phrases need a new edition. Add its case at the end of Edition, write its Batch, and make it
+// `latest_edition`. The compiler then asks for its row in `batch_of`, and for its word in an
+// address (deal_name.stet). Last, give its phrases and deals a fingerprint of their own.
 import ./card { Card, of_part, wording }
 
 pub type Hero =
