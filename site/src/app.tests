@@ -37,6 +37,20 @@ test "you and Anansi build a story together" {
   expect tallies(tab) == ["13 knots to go", "17 knots to go", "9 − 1 = 8"]
 }
 
+test "the first story in README.md lands as it's shown there" {
+  tab = open_game()
+  expect tallies(tab)[2] == "15 knots to go"
+  take_turn(tab, "Auntie Python", "Right")
+  expect tallies(tab)[2] == "9 knots to go"
+  take_turn(tab, "lost a race against a rock", "Right")
+  expect tallies(tab)[2] == "3 knots to go" and told(tab, 0) == "An ambitious yam"
+  take_turn(tab, "shrugged and sprouted", "Right")
+  expect tab.texts(css("#tale"))
+    == ["Auntie Python fell into the fufu, lost a race against a rock, shrugged and sprouted."]
+  tab.click("Keep it")
+  expect tallies(tab)[2] == "Yours!"
+}
+
 test "flags mark the knots that each player's endings land from" {
   tab = open_game()
   for height in 1..13 {

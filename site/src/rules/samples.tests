@@ -53,7 +53,8 @@ pub fn random_book(edit rng: Rng) -> List<Card> {
 // The deal at an address such as "/?deal=77".
 pub fn numbered(seed: Int) -> Deal { Deal { edition: :first, seed: u32(seed) } }
 
-// Both players play random cards until the game ends. This gives each move, with the game before it.
+// Both players play random cards until the game ends. This gives each move, with the game before
+// it.
 pub fn random_turns(take game: Game, edit rng: Rng) -> List<(Game, Move)> {
   var turns = List<(Game, Move)>()
   while rng.choice(game.moves()) is some(move) {
