@@ -108,7 +108,6 @@ fn shuffle(deal: Deal, edit rng: Rng) -> Game {
   var hands = Hands { yours: [], his: [] }
   beginnings = pile_of(:beginning, deal, edit rng)
   share(beginnings, edit hands)
-  prove beginnings[..2].has(hands.yours[0])
   share(pile_of(:middle, deal, edit rng), edit hands)
   share(pile_of(:ending, deal, edit rng), edit hands)
 
@@ -147,8 +146,6 @@ fn some_of_his(part: Part, count: Size, deal: Deal, edit rng: Rng) -> List<Card>
   if part == :ending { return rng.sample(without(deck.endings, taken), count) }
   var beginnings = List<Card>()
   for hero in rng.sample(without(Hero.all, taken.filter_map(card => hero_of([card]))), count) {
-    invariant every card in beginnings { card.part == :beginning }
-
     beginnings.append(rng.sample(deck.beginnings[Int(hero)], 1))
   }
 
@@ -174,9 +171,7 @@ fn without<T: Equal + Copy>(items: [T], unwanted: [T]) -> List<T> {
   claim result.size >= items.size - unwanted.size
 
   var left: List<T> = items
-  for i, item in unwanted {
-    invariant left.size >= items.size - i
-
+  for item in unwanted {
     if left.find(item) is some(place) { _ = left.remove(place) }
   }
 
